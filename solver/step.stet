@@ -44,7 +44,7 @@ pub fn largest_magnitude(values: [F64]) -> F64 {
 }
 
 fn without_dust(value: F64, scale: F64) -> F64 {
-  if value.abs() <= resolution * scale { 0.0 } else { value }
+  if value.abs() < resolution * scale { 0.0 } else { value }
 }
 
 fn add_scaled(edit values: [F64], factor: F64, others: [F64]) {

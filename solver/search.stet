@@ -1,0 +1,87 @@
+// Bounded least squares with strict priorities, by an active-set search.
+//
+// The search starts at 0 and never leaves the bounds. It walks toward the best point for the
+// variables that are free, holds any that meets a bound on the way, and on arriving releases one
+// that is pulled away from its bound. When none is, the point is the best one.
+
+import ./step { Pull, Tier }
+
+pub data Bounds { low: F64, high: F64 } where low <= 0.0 <= high
+
+type Place = free | at_low | at_high
+
+// A free variable that meets a bound after `fraction` of a step.
+data Blocker { variable: Int, place: Place, fraction: F64 }
+
+fn first_blocker(point: [F64], change: [F64], bounds: [Bounds]) -> Blocker? {
+  slack = step.resolution * step.largest_magnitude(point)
+  var first: Blocker? = none
+  for variable, amount in change {
+    if amount == 0.0 { continue }
+    (place, room) = if amount > 0.0 {
+      (Place.at_high, bounds[variable].high - point[variable])
+    } else {
+      (Place.at_low, point[variable] - bounds[variable].low)
+    }
+
+    if amount.abs() <= room { continue }
+    fraction = if room <= slack { 0.0 } else { room / amount.abs() }
+    if first is some(earlier) and earlier.fraction <= fraction { continue }
+    first = Blocker { variable, place, fraction }
+  }
+
+  first
+}
+
+fn is_inward(pull: Pull, places: [Place]) -> Bool {
+  places[pull.variable] == if pull.force > 0.0 { Place.at_low } else { Place.at_high }
+}
+
+// Puts a value that only rounding keeps from a bound, or from 0, exactly there.
+fn Bounds.snap(self, value: F64, slack: F64) -> F64 {
+  if value.abs() <= slack { return 0.0 }
+  if value <= @low + slack { return @low }
+  if value >= @high - slack { return @high }
+  value
+}
+
+// Returns the point within the bounds that has the least squared error in each tier in turn, and
+// then the least sum of squares. Returns none if the arithmetic overflows or the search doesn't
+// end.
+pub fn solve(tiers: [Tier], bounds: [Bounds]) -> List<F64>? {
+  var point = List.filled(bounds.size, 0.0), places = List.filled(bounds.size, Place.free)
+
+  // Ties go to the first variable, which is Bland's rule against cycles. Rounding can still invent
+  // a pull that leads back to where it began, so no release is tried twice from the same places.
+  var tried = Set<(List<Place>, Int)>()
+
+  // A search typically takes about a step for each variable.
+  for _ in 0..100 + 10 * bounds.size * bounds.size {
+    next = step.best_step(tiers, point, places.map(place => place != :free))
+    if not next.change.all(amount => amount.is_finite()) { return none }
+
+    blocker = first_blocker(point, next.change, bounds)
+    fraction = blocker?.fraction else 1.0
+    for i, amount in next.change { point[i] += fraction * amount }
+
+    if blocker is some(Blocker { variable, place, .. }) {
+      places[variable] = place
+      point[variable] = if place == :at_low { bounds[variable].low } else { bounds[variable].high }
+      continue
+    }
+
+    release = next.pulls.first_where(pull => {
+      is_inward(pull, places) and not tried.has((places, pull.variable))
+    })
+
+    if release is some(pull) {
+      _ = tried.add((places, pull.variable))
+      places[pull.variable] = :free
+    } else {
+      slack = step.resolution * step.largest_magnitude(point)
+      return List.filled_by(bounds.size, i => bounds[i].snap(point[i], slack))
+    }
+  }
+
+  none
+}

@@ -1,0 +1,48 @@
+import random
+import /tests/exact { Puzzle, Wish }
+import /tests/near { near }
+import ./step { Equation }
+
+// Small whole numbers make ties, repeated rows and answers on a bound common.
+fn random_puzzle(edit rng: random.Rng) -> Puzzle {
+  n = 1 + rng.below(8)
+  spread = 1 + rng.below(4)
+  reach = rng.below(12)
+  Puzzle {
+    wishes: List.filled_by(1 + rng.below(6), _ => Wish {
+      effects: List.filled_by(n, _ => rng.below(2 * spread + 1) - spread),
+      goal: rng.below(2 * reach + 1) - reach,
+      priority: rng.below(4),
+    }),
+    lows: List.filled_by(n, _ => -rng.below(3)),
+    highs: List.filled_by(n, _ => rng.below(3)),
+  }
+}
+
+fn solve_puzzle(puzzle: Puzzle) -> List<F64>? {
+  tiers = [3, 2, 1, 0].map(priority => {
+    puzzle.wishes.filter(wish => wish.priority == priority).map(wish => {
+      Equation { coefficients: wish.effects.map(effect => F64(effect)), goal: F64(wish.goal) }
+    })
+  })
+
+  bounds = List.filled_by(puzzle.lows.size, i => {
+    Bounds { low: F64(puzzle.lows[i]), high: F64(puzzle.highs[i]) }
+  })
+
+  solve(tiers, bounds)
+}
+
+test "the search finds the point that exact arithmetic does" {
+  set_time_limit(120s)
+  var rng = random.new(1)
+  for _ in 0..1000 {
+    puzzle = random_puzzle(edit rng)
+    expect solve_puzzle(puzzle) is some(point) and near(point, exact.best_point(puzzle))
+  }
+}
+
+test "an overflow gives no answer" {
+  equation = Equation { coefficients: [1e-100], goal: 1e300 }
+  expect solve([[equation]], [Bounds { low: -1.0, high: 1.0 }]) is none
+}
