@@ -1,0 +1,92 @@
+// Describes the axes and the actuators, and checks a description as it comes in.
+
+import math
+
+// The solver multiplies up to six of the caller's numbers together, and a float ends near 1e308.
+pub const max_magnitude = 1e30
+
+// An estimate never quite reaches 0. If it did, the actuator would never be used again, and so
+// could never show that the estimate was wrong.
+pub const min_strength = 0.001
+
+// An estimate may pass 1, so that an effect that was understated isn't credited to other actuators.
+pub const max_strength = 2.0
+
+// A direction to control, such as a vehicle's yaw or the flow into a room.
+pub data Axis {
+  // When a request can't be met, axes with a lower number give way first.
+  priority: Int,
+  // The standard deviation of a measurement's error, in the axis's own unit. Include disturbances
+  // that the actuators don't explain, such as a current or a draft.
+  noise: F64,
+  // Axes of equal priority share a shortfall so as to minimize the sum of (weight * unmet)².
+  weight: F64 = 1.0,
+}
+
+// An actuator delivers `effect[axis] * strength * (command - neutral)` on each axis.
+pub data Actuator { effect: List<F64>, low: F64, high: F64, neutral: F64 = 0.0 }
+
+// Each number is a position in the list of axes or of actuators.
+pub type SetupError =
+  | bad_noise(Int)
+  | bad_weight(Int)
+  | wrong_effect_count(Int)
+  | bad_effect(Int)
+  | bad_limits(Int)
+
+SetupError is Shown {
+  fn text(self) -> Text {
+    match self {
+      :bad_noise(at) => "axis {at} needs a noise from 0 to 1e30"
+      :bad_weight(at) => "axis {at} needs a weight above 0, up to 1e30"
+      :wrong_effect_count(at) => "actuator {at} needs one effect for each axis"
+      :bad_effect(at) => "actuator {at} needs effects from -1e30 to 1e30"
+      :bad_limits(at) => "actuator {at} needs -1e30 <= low <= neutral <= high <= 1e30"
+    }
+  }
+}
+
+// This is false for NaN and the infinities too.
+pub fn is_in_range(value: F64) -> Bool { -max_magnitude <= value <= max_magnitude }
+
+pub type Rig { pub readonly axes: List<Axis>, pub readonly actuators: List<Actuator> }
+  claim every actuator in @actuators {
+    actuator.effect.size == @axes.size and actuator.low <= actuator.neutral <= actuator.high
+  }
+
+pub fn Rig.new(axes: [Axis], actuators: [Actuator]) -> Rig fails SetupError {
+  claim if succeeds {
+    identical(result.axes, axes) and identical(result.actuators, actuators)
+  }
+
+  for at, axis in axes {
+    if not (0.0 <= axis.noise <= max_magnitude) { fail :bad_noise(at) }
+    if not (0.0 < axis.weight <= max_magnitude) { fail :bad_weight(at) }
+  }
+
+  for at, actuator in actuators {
+    Actuator { effect, low, high, neutral } = actuator
+    if effect.size != axes.size { fail :wrong_effect_count(at) }
+    if not effect.all(is_in_range) { fail :bad_effect(at) }
+    if not (-max_magnitude <= low <= neutral <= high <= max_magnitude) { fail :bad_limits(at) }
+  }
+
+  Rig { axes, actuators }
+}
+
+// Returns what each actuator would deliver on an axis at full strength.
+pub fn Rig.contributions(self, axis: Int, commands: [F64]) -> List<F64> {
+  require 0 <= axis < @axes.size, commands.size == @actuators.size
+
+  List.filled_by(commands.size, i => {
+    @actuators[i].effect[axis] * (commands[i] - @actuators[i].neutral)
+  })
+}
+
+// Returns what the commands would deliver on each axis.
+pub fn Rig.predict(self, commands: [F64], strengths: [F64]) -> List<F64> {
+  require commands.size == @actuators.size, strengths.size == @actuators.size
+  claim result.size == @axes.size
+
+  List.filled_by(@axes.size, axis => math.dot(@contributions(axis, commands), strengths))
+}
