@@ -26,6 +26,9 @@ pub data Axis {
 // An actuator delivers `effect[axis] * strength * (command - neutral)` on each axis.
 pub data Actuator { effect: List<F64>, low: F64, high: F64, neutral: F64 = 0.0 }
 
+// The farthest that a command can be from neutral.
+pub fn Actuator.travel(self) -> F64 { max(@high - @neutral, @neutral - @low) }
+
 // Each number is a position in the list of axes or of actuators.
 pub type SetupError =
   | bad_noise(Int)

@@ -71,11 +71,11 @@ pub fn solve(tiers: [Tier], bounds: [Bounds]) -> List<F64>? {
     }
 
     release = next.pulls.first_where(pull => {
-      is_inward(pull, places) and not tried.has((places, pull.variable))
+      is_inward(pull, places) and not tried.has((copy places, pull.variable))
     })
 
     if release is some(pull) {
-      _ = tried.add((places, pull.variable))
+      _ = tried.add((copy places, pull.variable))
       places[pull.variable] = :free
     } else {
       slack = step.resolution * step.largest_magnitude(point)

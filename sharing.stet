@@ -1,0 +1,67 @@
+// Turns a request into a problem for the solver, and its answer into commands.
+//
+// Each actuator has one variable, its effort: how far its command is from neutral, in units of its
+// own. The solver keeps the sum of the efforts' squares small, so a larger unit draws a larger
+// share of the work, and a unit of 0 draws none.
+
+import ./rig { Actuator, Rig }
+import ./solver/search { Bounds }
+import ./solver/step { Equation, Tier }
+
+fn effort_bounds(actuator: Actuator, unit: F64) -> Bounds {
+  if unit == 0.0 { return Bounds { low: 0.0, high: 0.0 } }
+  Bounds {
+    low: (actuator.low - actuator.neutral) / unit,
+    high: (actuator.high - actuator.neutral) / unit,
+  }
+}
+
+// Converting an effort rounds, so the limits are applied again here, in the caller's own numbers.
+fn command_for(actuator: Actuator, unit: F64, bounds: Bounds, effort: F64) -> F64 {
+  proved require actuator.low <= actuator.neutral <= actuator.high
+  claim actuator.low <= result <= actuator.high
+  claim if unit == 0.0 { identical(result, actuator.neutral) }
+
+  if unit == 0.0 or effort == 0.0 { return actuator.neutral }
+  command = actuator.neutral + effort * unit
+  if bounds.low < effort < bounds.high and actuator.low <= command <= actuator.high {
+    return command
+  }
+
+  if effort < 0.0 { actuator.low } else { actuator.high }
+}
+
+fn tiers_for(rig: Rig, request: [F64], strengths: [F64], units: [F64]) -> List<Tier> {
+  var priorities = rig.axes.map(axis => axis.priority).sorted().reversed()
+  priorities.dedup()
+
+  priorities.map(priority => {
+    var tier = Tier()
+    for at, axis in rig.axes {
+      if axis.priority != priority { continue }
+      coefficients = List.filled_by(units.size, i => {
+        axis.weight * rig.actuators[i].effect[at] * strengths[i] * units[i]
+      })
+
+      tier.push(Equation { coefficients, goal: axis.weight * request[at] })
+    }
+
+    tier
+  })
+}
+
+// Returns a command for each actuator, or none if the solver finds no answer.
+pub fn commands_for(rig: Rig, request: [F64], strengths: [F64], units: [F64]) -> List<F64>? {
+  require request.size == rig.axes.size
+  require strengths.size == rig.actuators.size, units.size == rig.actuators.size
+  claim if result is some(commands) {
+    commands.size == rig.actuators.size and every i, actuator in rig.actuators {
+      actuator.low <= commands[i] <= actuator.high
+        and (units[i] != 0.0 or identical(commands[i], actuator.neutral))
+    }
+  }
+
+  bounds = List.filled_by(units.size, i => effort_bounds(rig.actuators[i], units[i]))
+  efforts = try search.solve(tiers_for(rig, request, strengths, units), bounds)
+  List.filled_by(units.size, i => command_for(rig.actuators[i], units[i], bounds[i], efforts[i]))
+}

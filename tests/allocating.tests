@@ -1,0 +1,98 @@
+import effort { Actuator, Allocator, Axis }
+import math
+import random
+import ./near { near }
+import ./rigs { axis, corners, deliver, fans, random_actuators, thruster }
+
+test "a request that can be met is shared evenly" {
+  answer = Allocator.new([axis(1), axis(2), axis(3)], corners()).allocate([20.0, 0.0, 5.0])
+  expect near(answer.commands, [0.75, 0.25, 0.75, 0.25])
+  expect near(answer.unmet, [0.0, 0.0, 0.0])
+}
+
+test "the axis of lower priority gives way, wherever it's listed" {
+  yaw_first = Allocator.new([axis(1), axis(2), axis(3)], corners())
+  expect near(yaw_first.allocate([40.0, 0.0, 10.0]).unmet, [20.0, 0.0, 0.0])
+
+  surge_first = Allocator.new([axis(Int.max_value()), axis(0), axis(Int.min_value())], corners())
+  expect near(surge_first.allocate([40.0, 0.0, 10.0]).unmet, [0.0, 0.0, 10.0])
+}
+
+test "no request on a lower axis is large enough to cost a higher one anything" {
+  allocator = Allocator.new([axis(1), axis(2), axis(3)], corners())
+  expect near(allocator.allocate([each(1e3, 1e15, 1e30), 0.0, 10.0]).predicted, [20.0, 0.0, 10.0])
+}
+
+test "axes of equal priority share a shortfall by weight" {
+  both = [thruster([1.0, 1.0])]
+  expect near(Allocator.new([axis(1), axis(1)], both).allocate([1.0, 0.0]).commands, [0.5])
+
+  heavy = Axis { ..axis(1), weight: 2.0 }
+  expect near(Allocator.new([heavy, axis(1)], both).allocate([1.0, 0.0]).commands, [0.8])
+}
+
+test "an effect that is only rounding error doesn't draw an actuator from its work" {
+  sideways = thruster([(math.pi / 2.0).cos(), 1.0])
+  allocator = Allocator.new([axis(2), axis(1)], [thruster([1.0, 0.0]), sideways])
+  expect near(allocator.allocate([5.0, -0.5]).commands, [1.0, -0.5])
+}
+
+test "the unit of a command doesn't change an actuator's share" {
+  pulses = Actuator { effect: [0.025], low: 1100.0, high: 1900.0, neutral: 1500.0 }
+  allocator = Allocator.new([axis(1)], [thruster([10.0]), pulses])
+  expect near(allocator.allocate([10.0]).commands, [0.5, 1700.0])
+  expect allocator.allocate([0.0]).commands == [0.0, 1500.0]
+  expect allocator.allocate([-99.0]).commands == [-1.0, 1100.0]
+}
+
+test "a tiny request is met too, as when a controller's output dies away" {
+  wanted = each(1e-15, 1e-150, 1e-300, 1e-315)
+  answer = Allocator.new([axis(1), axis(2), axis(3)], corners()).allocate([wanted, 0.0, 0.0])
+  expect near(answer.unmet, [0.0, 0.0, 0.0], wanted / 1e6)
+}
+
+test "one-way actuators stay off when asked to run backward" {
+  answer = Allocator.new([axis(1)], fans(2)).allocate([-3.0])
+  expect answer.commands == [0.0, 0.0] and answer.unmet == [-3.0]
+}
+
+test "a rig may have no actuators, no axes, or an actuator that can't move" {
+  expect Allocator.new([axis(1)], []).allocate([2.0]).unmet == [2.0]
+  expect Allocator.new([], [thruster([])]).allocate([]).commands == [0.0]
+
+  fixed = Actuator { effect: [1.0], low: 3.0, high: 3.0, neutral: 3.0 }
+  expect Allocator.new([axis(1)], [fixed]).allocate([2.0]).commands == [3.0]
+}
+
+test "a bad request is refused" {
+  allocator = Allocator.new([axis(1)], fans(2))
+  expect allocator.allocate([1.0, 2.0]) fails :wrong_axis_count
+  expect allocator.allocate([each(F64.nan(), F64.infinity(), -1e31)]) fails :bad_value(0)
+  expect Allocator.new([axis(1)], [thruster([1e-200])]).allocate([1.0]) fails :unsolved
+}
+
+test "whatever some commands could deliver is met in full" (seed: u32) {
+  var rng = random.new(seed)
+  axes = List.filled_by(1 + rng.below(8), _ => axis(rng.below(5)))
+  actuators = random_actuators(edit rng, axes.size, 1 + rng.below(24))
+  commands = actuators.map(one => [one.low, one.high, (one.low + one.high) / 2.0][rng.below(3)])
+  healthy = List.filled(actuators.size, 1.0)
+  request = deliver(actuators, healthy, commands)
+
+  answer = Allocator.new(axes, actuators).allocate(request)
+  expect near(deliver(actuators, healthy, answer.commands), request, 1e-7)
+  expect near(answer.predicted, request, 1e-7)
+}
+
+test "the higher axes get what they would if the lower ones didn't exist" (seed: u32) {
+  var rng = random.new(seed)
+  higher = List.filled_by(1 + rng.below(4), _ => axis(10 + rng.below(3)))
+  axes = higher + List.filled_by(1 + rng.below(4), _ => axis(rng.below(3)))
+  actuators = random_actuators(edit rng, axes.size, 1 + rng.below(24))
+  request = List.filled_by(axes.size, _ => 60.0 * rng.normal())
+
+  trimmed = actuators.map(one => Actuator { ..one, effect: one.effect[..higher.size] })
+  alone = Allocator.new(higher, trimmed).allocate(request[..higher.size])
+  together = Allocator.new(axes, actuators).allocate(request)
+  expect near(together.unmet[..higher.size], alone.unmet, 1e-7)
+}

@@ -1,0 +1,46 @@
+import effort { Actuator, Allocator, Axis }
+import random
+
+pub fn axis(priority: Int, noise: F64 = 0.1) -> Axis { Axis { priority, noise } }
+
+pub fn thruster(effect: [F64]) -> Actuator { Actuator { effect, low: -1.0, high: 1.0 } }
+
+// Identical one-way fans in one duct, each worth 10.
+pub fn fans(count: Size) -> List<Actuator> {
+  List.filled(count, Actuator { effect: [10.0], low: 0.0, high: 1.0 })
+}
+
+// Four thrusters at a vehicle's corners, for surge, sway and yaw.
+pub fn corners() -> List<Actuator> {
+  [
+    thruster([10.0, 10.0, 5.0]),
+    thruster([10.0, -10.0, -5.0]),
+    thruster([10.0, -10.0, 5.0]),
+    thruster([10.0, 10.0, -5.0]),
+  ]
+}
+
+// Some are one-way, some have no effect on an axis, and none has its neutral at 0.
+pub fn random_actuators(edit rng: random.Rng, axes: Size, count: Size) -> List<Actuator> {
+  List.filled_by(count, _ => {
+    neutral = 3.0 * rng.normal()
+    Actuator {
+      effect: List.filled_by(axes, _ => if rng.chance(0.3) { 0.0 } else { 10.0 * rng.normal() }),
+      low: if rng.chance(0.3) { neutral } else { neutral - 0.2 - rng.float() },
+      high: neutral + 0.2 + rng.float(),
+      neutral,
+    }
+  })
+}
+
+// What the machine really delivers, given its actuators' true strengths.
+pub fn deliver(actuators: [Actuator], strengths: [F64], commands: [F64]) -> List<F64> {
+  var total = List.filled(actuators[0].effect.size, 0.0)
+  for i, actuator in actuators {
+    for at, effect in actuator.effect {
+      total[at] += effect * strengths[i] * (commands[i] - actuator.neutral)
+    }
+  }
+
+  total
+}
