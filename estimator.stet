@@ -1,0 +1,97 @@
+// Estimates the actuators' strengths from measurements, with a Kalman filter.
+//
+// A plain Kalman filter would move an unused actuator's estimate, through its correlation with the
+// others. This is Schmidt's variant, which allows for the doubt about an unused actuator but leaves
+// its estimate alone.
+
+import math
+import ./rig { max_strength, min_strength }
+
+// The standard deviation of a strength about which nothing has been learned.
+pub const initial_uncertainty = 0.2
+const initial_variance = initial_uncertainty * initial_uncertainty
+
+// A measurement that's off by more standard deviations than this is trusted less, the wilder it is.
+// So a sensor's glitch moves the estimates little, and a real failure gets through by persisting.
+const outlier_deviations = 3.0
+
+// The model is never taken to be closer than this fraction, even if the sensor has no noise. That
+// keeps the covariance well clear of its own rounding error.
+const model_error = 1e-4
+
+pub type Estimator { pub readonly strengths: List<F64>, covariance: List<List<F64>> }
+  claim every strength in @strengths { min_strength <= strength <= max_strength }
+
+pub fn Estimator.new(count: Size) -> Estimator {
+  claim result.strengths.size == count
+
+  Estimator {
+    strengths: List.filled(count, 1.0),
+    covariance: List.filled_by(count, i => {
+      List.filled_by(count, j => if i == j { initial_variance } else { 0.0 })
+    }),
+  }
+}
+
+// The standard deviation of an actuator's estimate.
+pub fn Estimator.uncertainty(self, actuator: Int) -> F64 { @covariance[actuator][actuator].sqrt() }
+
+// Forgets a fraction of what's known of each strength, by blending its covariance with the initial
+// one. Adding variance, as is usual, would grow without bound where the requests reveal nothing.
+pub fn Estimator.forget(edit self, fractions: [F64]) {
+  require fractions.size == @strengths.size
+  claim identical(@strengths, old @strengths)
+
+  kept = fractions.map(fraction => (1.0 - fraction).sqrt())
+  for i, fraction in fractions {
+    edit row = @covariance[i]
+    for j in 0..row.size { row[j] *= kept[i] * kept[j] }
+    row[i] += fraction * initial_variance
+  }
+}
+
+// Learns from one axis, on which the actuators would have delivered `contributions` at full
+// strength.
+pub fn Estimator.update(
+  edit self,
+  contributions: [F64],
+  measured: F64,
+  noise: F64,
+  is_used: [Bool],
+) {
+  require contributions.size == @strengths.size, is_used.size == @strengths.size
+  claim @strengths.size == old @strengths.size
+  claim every i, used in is_used { used or identical(@strengths[i], old @strengths[i]) }
+
+  surprise = measured - math.dot(contributions, @strengths)
+
+  // Each strength's covariance with the prediction.
+  links = @covariance.map(row => math.dot(row, contributions))
+  expected_variance = math.dot(contributions, links)
+    + noise * noise
+    + model_error * model_error * math.dot(contributions, contributions)
+
+  // Only an axis with no noise and next to no effort gets here, and dividing would lose every
+  // digit.
+  if expected_variance < F64.smallest_normal() { return }
+  variance = max(expected_variance, (surprise / outlier_deviations).powi(2))
+  steps = links.map(link => link / variance.sqrt())
+
+  for i, used in is_used {
+    if used {
+      @strengths[i] = within_range(@strengths[i] + steps[i] * surprise / variance.sqrt())
+    }
+
+    edit row = @covariance[i]
+    for j in 0..row.size {
+      if used or is_used[j] { row[j] -= steps[i] * steps[j] }
+    }
+  }
+}
+
+fn within_range(strength: F64) -> F64 {
+  require not strength.is_nan()
+  claim min_strength <= result <= max_strength
+
+  strength.clamp(min_strength, max_strength)
+}
