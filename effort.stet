@@ -1,20 +1,25 @@
-// Turns a wanted force or flow on several axes into commands for many actuators.
+// Turns a wanted force or flow on several axes into commands for many actuators, learns which have
+// weakened, and shifts their share to the rest.
 //
 // Axes and actuators are known by their positions in the lists that Allocator.new was given.
 
 pub module
 
+import ./estimator { Estimator, initial_uncertainty }
 import ./rig { Rig, is_in_range }
 import ./sharing
 
 pub type Axis = rig.Axis
 pub type Actuator = rig.Actuator
+pub type Learning = rig.Learning
 pub type SetupError = rig.SetupError
 
 // Why a call was refused. Each number is the position of an axis or an actuator.
 pub type Refusal =
   | wrong_axis_count
   | bad_value(Int)
+  | wrong_command_count
+  | bad_command(Int)
   | no_such_actuator(Int)
   // The solver's arithmetic overflowed, as an effect of 1e-200 can make it, or it ran out of steps.
   | unsolved
@@ -24,6 +29,8 @@ Refusal is Shown {
     match self {
       :wrong_axis_count => "there has to be one value for each axis"
       :bad_value(at) => "axis {at} needs a value from -1e30 to 1e30"
+      :wrong_command_count => "there has to be one command for each actuator"
+      :bad_command(at) => "the command for actuator {at} is outside its limits"
       :no_such_actuator(at) => "there is no actuator {at}"
       :unsolved => "the solver found no answer"
     }
@@ -39,23 +46,40 @@ pub data Allocation {
   unmet: List<F64>,
 }
 
-pub type Allocator { rig: Rig, strengths: List<F64>, failed: List<Bool> }
-  claim @strengths.size == @rig.actuators.size and @failed.size == @rig.actuators.size
+pub type Allocator { rig: Rig, learning: Learning, estimator: Estimator, failed: List<Bool> }
+  claim @estimator.strengths.size == @rig.actuators.size and @failed.size == @rig.actuators.size
+  claim every pub method { identical(@rig, old @rig) }
+  claim every pub method except [mark_failed, mark_working] { @failed == old @failed }
+  claim every pub method except [observe] { identical(@estimator, old @estimator) }
 
-pub fn Allocator.new(axes: [Axis], actuators: [Actuator]) -> Allocator fails SetupError {
+pub fn Allocator.new(
+  axes: [Axis],
+  actuators: [Actuator],
+  learning: Learning = Learning {},
+) -> Allocator fails SetupError {
   claim if succeeds { identical(result.actuators(), actuators) }
   claim if succeeds {
     every i: Int { not result.is_failed(i) }
   }
 
+  if not (0.0 <= learning.drift <= initial_uncertainty) { fail :bad_drift }
   Allocator {
     rig: Rig.new(axes, actuators),
-    strengths: List.filled(actuators.size, 1.0),
+    learning,
+    estimator: Estimator.new(actuators.size),
     failed: List.filled(actuators.size, false),
   }
 }
 
 pub fn Allocator.actuators(self) -> [Actuator] { @rig.actuators }
+
+// Each actuator's estimated strength, where 1 is the effect that it was described with.
+pub fn Allocator.strengths(self) -> [F64] {
+  claim result.size == @actuators().size
+  claim every strength in result { 0.001 <= strength <= 2.0 }
+
+  @estimator.strengths
+}
 
 // Says whether the actuator is marked as failed.
 pub fn Allocator.is_failed(self, actuator: Int) -> Bool { @failed.get(actuator) == true }
@@ -82,10 +106,47 @@ pub fn Allocator.allocate(self, request: [F64]) -> Allocation fails Refusal {
 
   @check_axis_values(request)
   units = List.filled_by(@failed.size, i => @effort_unit(i))
-  commands = sharing.commands_for(@rig, request, @strengths, units) else fail :unsolved
-  predicted = @rig.predict(commands, @strengths)
-  unmet = List.filled_by(request.size, at => request[at] - predicted[at])
-  Allocation { commands, predicted, unmet }
+  commands = sharing.commands_for(@rig, request, @strengths(), units) else fail :unsolved
+  predicted = @rig.predict(commands, @strengths())
+  Allocation { commands, predicted, unmet: difference(request, predicted) }
+}
+
+// Learns from what was measured on each axis while `commands` were in effect. They needn't be the
+// latest ones, or come from `allocate`. Returns the measurements less what was predicted for them.
+pub fn Allocator.observe(edit self, commands: [F64], measured: [F64]) -> List<F64> fails Refusal {
+  claim if fails { identical(self, old self) }
+  claim if succeeds {
+    every i, actuator in @actuators() {
+      if commands[i] == actuator.neutral or @is_failed(i) {
+        identical(@strengths()[i], (old self).strengths()[i])
+      }
+    }
+  }
+
+  @check_commands(commands)
+  @check_axis_values(measured)
+  predicted = @rig.predict(commands, @strengths())
+  is_used = List.filled_by(commands.size, i => {
+    not @failed[i] and commands[i] != @rig.actuators[i].neutral
+  })
+
+  // What's known of an actuator goes stale in proportion to how hard it works.
+  rate = (@learning.drift / initial_uncertainty).powi(2)
+  staleness = List.filled_by(commands.size, i => {
+    actuator = @rig.actuators[i]
+    if is_used[i] {
+      rate * ((commands[i] - actuator.neutral).abs() / actuator.travel())
+    } else {
+      0.0
+    }
+  })
+
+  @estimator.forget(staleness)
+  for at, axis in @rig.axes {
+    @estimator.update(@rig.contributions(at, commands), measured[at], axis.noise, is_used)
+  }
+
+  difference(measured, predicted)
 }
 
 // Gives the actuator its neutral value from now on, and its share to the rest.
@@ -120,4 +181,16 @@ fn Allocator.check_actuator(self, actuator: Int) fails Refusal {
 fn Allocator.check_axis_values(self, values: [F64]) fails Refusal {
   if values.size != @rig.axes.size { fail :wrong_axis_count }
   if values.find_where(value => not is_in_range(value)) is some(at) { fail :bad_value(at) }
+}
+
+// An actuator can't have followed a command past its limits, and would be blamed for the shortfall.
+fn Allocator.check_commands(self, commands: [F64]) fails Refusal {
+  if commands.size != @rig.actuators.size { fail :wrong_command_count }
+  for i, actuator in @rig.actuators {
+    if not (actuator.low <= commands[i] <= actuator.high) { fail :bad_command(i) }
+  }
+}
+
+fn difference(values: [F64], others: [F64]) -> List<F64> {
+  List.filled_by(values.size, at => values[at] - others[at])
 }

@@ -1,4 +1,4 @@
-// Describes the axes and the actuators, and checks a description as it comes in.
+// What the caller sets up: the axes, the actuators and how to learn about them.
 
 import math
 
@@ -29,6 +29,12 @@ pub data Actuator { effect: List<F64>, low: F64, high: F64, neutral: F64 = 0.0 }
 // The farthest that a command can be from neutral.
 pub fn Actuator.travel(self) -> F64 { max(@high - @neutral, @neutral - @low) }
 
+pub data Learning {
+  // How far a strength may plausibly change in one observation at full effort, as a standard
+  // deviation from 0 to 0.2. More finds a failure sooner, and less gives steadier estimates.
+  drift: F64 = 0.02,
+}
+
 // Each number is a position in the list of axes or of actuators.
 pub type SetupError =
   | bad_noise(Int)
@@ -36,6 +42,7 @@ pub type SetupError =
   | wrong_effect_count(Int)
   | bad_effect(Int)
   | bad_limits(Int)
+  | bad_drift
 
 SetupError is Shown {
   fn text(self) -> Text {
@@ -45,6 +52,7 @@ SetupError is Shown {
       :wrong_effect_count(at) => "actuator {at} needs one effect for each axis"
       :bad_effect(at) => "actuator {at} needs effects from -1e30 to 1e30"
       :bad_limits(at) => "actuator {at} needs -1e30 <= low <= neutral <= high <= 1e30"
+      :bad_drift => "drift has to be from 0 to 0.2"
     }
   }
 }

@@ -44,3 +44,30 @@ pub fn deliver(actuators: [Actuator], strengths: [F64], commands: [F64]) -> List
 
   total
 }
+
+// A simulated machine, whose true strengths the allocator has to find.
+pub data Plant { strengths: List<F64>, rng: random.Rng, noise: F64 = 0.1 }
+
+// Runs one cycle of control, and returns what was really delivered.
+pub fn Plant.cycle(edit self, edit allocator: Allocator, request: [F64]) -> List<F64> {
+  commands = allocator.allocate(request).commands
+  delivered = deliver(allocator.actuators(), @strengths, commands)
+  _ = allocator.observe(commands, delivered.map(value => value + @noise * @rng.normal()))
+  delivered
+}
+
+pub fn Plant.hold(edit self, edit allocator: Allocator, request: [F64], cycles: Int) {
+  for _ in 0..cycles { _ = @cycle(edit allocator, request) }
+}
+
+// Drives the thrusters of `corners` through a smooth maneuver.
+pub fn Plant.weave(edit self, edit allocator: Allocator, cycles: Int) {
+  for cycle in 0..cycles {
+    time = F64(cycle) / 10.0
+    _ = @cycle(edit allocator, [
+      10.0 * time.cos(),
+      6.0 * (1.7 * time).sin(),
+      2.0 * (0.6 * time).cos(),
+    ])
+  }
+}
