@@ -6,7 +6,7 @@
 pub module
 
 import ./estimator { Estimator, initial_uncertainty }
-import ./rig { Rig, is_in_range }
+import ./rig { Rig, is_in_range, max_strength }
 import ./sharing
 
 pub type Axis = rig.Axis
@@ -21,6 +21,7 @@ pub type Refusal =
   | wrong_command_count
   | bad_command(Int)
   | no_such_actuator(Int)
+  | bad_strength
   // The solver's arithmetic overflowed, as an effect of 1e-200 can make it, or it ran out of steps.
   | unsolved
 
@@ -32,10 +33,14 @@ Refusal is Shown {
       :wrong_command_count => "there has to be one command for each actuator"
       :bad_command(at) => "the command for actuator {at} is outside its limits"
       :no_such_actuator(at) => "there is no actuator {at}"
+      :bad_strength => "a strength has to be from 0 to 2"
       :unsolved => "the solver found no answer"
     }
   }
 }
+
+// An actuator that seems to have failed. `uncertainty` is the standard deviation of `strength`.
+pub data Suspect { actuator: Int, strength: F64, uncertainty: F64 }
 
 pub data Allocation {
   // A command for each actuator.
@@ -44,13 +49,14 @@ pub data Allocation {
   predicted: List<F64>,
   // For each axis, the request less the prediction. It includes rounding, so it's seldom exactly 0.
   unmet: List<F64>,
+  suspects: List<Suspect>,
 }
 
 pub type Allocator { rig: Rig, learning: Learning, estimator: Estimator, failed: List<Bool> }
   claim @estimator.strengths.size == @rig.actuators.size and @failed.size == @rig.actuators.size
   claim every pub method { identical(@rig, old @rig) }
   claim every pub method except [mark_failed, mark_working] { @failed == old @failed }
-  claim every pub method except [observe] { identical(@estimator, old @estimator) }
+  claim every pub method except [observe, reset_strength] { identical(@estimator, old @estimator) }
 
 pub fn Allocator.new(
   axes: [Axis],
@@ -63,6 +69,7 @@ pub fn Allocator.new(
   }
 
   if not (0.0 <= learning.drift <= initial_uncertainty) { fail :bad_drift }
+  if not (0.0 <= learning.suspect_below <= 1.0) { fail :bad_suspect_below }
   Allocator {
     rig: Rig.new(axes, actuators),
     learning,
@@ -84,6 +91,29 @@ pub fn Allocator.strengths(self) -> [F64] {
 // Says whether the actuator is marked as failed.
 pub fn Allocator.is_failed(self, actuator: Int) -> Bool { @failed.get(actuator) == true }
 
+// Lists the actuators that seem to have failed, in order, apart from those already marked.
+pub fn Allocator.suspects(self) -> List<Suspect> {
+  claim every i, strength in @strengths() {
+    result.any(suspect => suspect.actuator == i)
+      == (strength < @learning.suspect_below and not @is_failed(i))
+  }
+
+  var suspects = List<Suspect>()
+  for actuator, strength in @strengths() {
+    invariant every suspect in suspects {
+      0 <= suspect.actuator < actuator
+        and not @failed[suspect.actuator]
+        and @strengths()[suspect.actuator] < @learning.suspect_below
+    }
+
+    if strength < @learning.suspect_below and not @failed[actuator] {
+      suspects.push(Suspect { actuator, strength, uncertainty: @estimator.uncertainty(actuator) })
+    }
+  }
+
+  suspects
+}
+
 // Returns the commands that come closest to the request, which has a value for each axis. Among
 // those that come equally close, it picks the ones that spread the work most evenly.
 pub fn Allocator.allocate(self, request: [F64]) -> Allocation fails Refusal {
@@ -104,11 +134,13 @@ pub fn Allocator.allocate(self, request: [F64]) -> Allocation fails Refusal {
       and every at, wanted in request { identical(result.unmet[at], wanted - result.predicted[at]) }
   }
 
+  claim if succeeds { identical(result.suspects, @suspects()) }
+
   @check_axis_values(request)
   units = List.filled_by(@failed.size, i => @effort_unit(i))
   commands = sharing.commands_for(@rig, request, @strengths(), units) else fail :unsolved
   predicted = @rig.predict(commands, @strengths())
-  Allocation { commands, predicted, unmet: difference(request, predicted) }
+  Allocation { commands, predicted, unmet: difference(request, predicted), suspects: @suspects() }
 }
 
 // Learns from what was measured on each axis while `commands` were in effect. They needn't be the
@@ -167,6 +199,24 @@ pub fn Allocator.mark_working(edit self, actuator: Int) fails Refusal {
 
   @check_actuator(actuator)
   @failed[actuator] = false
+}
+
+// Forgets what was learned about an actuator, as after a repair, or to load a saved estimate.
+pub fn Allocator.reset_strength(edit self, actuator: Int, strength: F64 = 1.0) fails Refusal {
+  claim succeeds == (0 <= actuator < @actuators().size and 0.0 <= strength <= 2.0)
+  claim if succeeds {
+    @strengths()[actuator] == max(strength, 0.001)
+  } else {
+    identical(self, old self)
+  }
+
+  claim every i, before in (old self).strengths() {
+    i == actuator or identical(@strengths()[i], before)
+  }
+
+  @check_actuator(actuator)
+  if not (0.0 <= strength <= max_strength) { fail :bad_strength }
+  @estimator.reset(actuator, strength)
 }
 
 fn Allocator.effort_unit(self, actuator: Int) -> F64 {

@@ -36,6 +36,12 @@ pub fn Estimator.new(count: Size) -> Estimator {
 // The standard deviation of an actuator's estimate.
 pub fn Estimator.uncertainty(self, actuator: Int) -> F64 { @covariance[actuator][actuator].sqrt() }
 
+// Starts an actuator over at the given strength.
+pub fn Estimator.reset(edit self, actuator: Int, strength: F64) {
+  @strengths[actuator] = within_range(strength)
+  @forget(List.filled_by(@strengths.size, i => if i == actuator { 1.0 } else { 0.0 }))
+}
+
 // Forgets a fraction of what's known of each strength, by blending its covariance with the initial
 // one. Adding variance, as is usual, would grow without bound where the requests reveal nothing.
 pub fn Estimator.forget(edit self, fractions: [F64]) {

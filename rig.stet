@@ -33,6 +33,8 @@ pub data Learning {
   // How far a strength may plausibly change in one observation at full effort, as a standard
   // deviation from 0 to 0.2. More finds a failure sooner, and less gives steadier estimates.
   drift: F64 = 0.02,
+  // An actuator is suspected once its estimate is below this, which is from 0 to 1.
+  suspect_below: F64 = 0.5,
 }
 
 // Each number is a position in the list of axes or of actuators.
@@ -43,6 +45,7 @@ pub type SetupError =
   | bad_effect(Int)
   | bad_limits(Int)
   | bad_drift
+  | bad_suspect_below
 
 SetupError is Shown {
   fn text(self) -> Text {
@@ -53,6 +56,7 @@ SetupError is Shown {
       :bad_effect(at) => "actuator {at} needs effects from -1e30 to 1e30"
       :bad_limits(at) => "actuator {at} needs -1e30 <= low <= neutral <= high <= 1e30"
       :bad_drift => "drift has to be from 0 to 0.2"
+      :bad_suspect_below => "suspect_below has to be from 0 to 1"
     }
   }
 }

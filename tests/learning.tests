@@ -1,13 +1,6 @@
 import effort { Allocator, Learning }
-import random
 import ./near { near }
-import ./rigs { Plant, axis, corners, fans }
-
-fn vehicle() -> Allocator { Allocator.new([axis(1), axis(2), axis(3)], corners()) }
-
-fn healthy(count: Size, seed: Int) -> Plant {
-  Plant { strengths: List.filled(count, 1.0), rng: random.new(seed) }
-}
+import ./rigs { axis, fans, healthy, vehicle }
 
 test "an observation returns how far the prediction was off" {
   var allocator = Allocator.new([axis(1)], fans(2))

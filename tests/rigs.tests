@@ -71,3 +71,9 @@ pub fn Plant.weave(edit self, edit allocator: Allocator, cycles: Int) {
     ])
   }
 }
+
+pub fn vehicle() -> Allocator { Allocator.new([axis(1), axis(2), axis(3)], corners()) }
+
+pub fn healthy(count: Size, seed: Int) -> Plant {
+  Plant { strengths: List.filled(count, 1.0), rng: random.new(seed) }
+}

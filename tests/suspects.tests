@@ -1,0 +1,50 @@
+import effort { Allocator, Learning, Suspect }
+import ./near { near }
+import ./rigs { axis, corners, fans, healthy, vehicle }
+
+test "a dead thruster is suspected soon, until it's marked as failed" {
+  var allocator = vehicle(), plant = healthy(4, 1)
+  plant.weave(edit allocator, 200)
+  dead = each(0..4)
+  plant.strengths[dead] = 0.0
+  plant.weave(edit allocator, 100)
+  expect allocator.allocate([0.0, 0.0, 0.0]).suspects.map(suspect => suspect.actuator) == [dead]
+
+  allocator.mark_failed(dead)
+  expect allocator.suspects().is_empty()
+}
+
+test "noise alone makes no suspects" {
+  noise = each(0.0, 0.1, 1.0, 5.0)
+  var allocator = Allocator.new([axis(1, noise), axis(2, noise), axis(3, noise)], corners())
+  var plant = healthy(4, 2)
+  plant.noise = noise
+  for _ in 0..3000 {
+    request = List.filled_by(3, _ => 5.0 * plant.rng.normal())
+    _ = plant.cycle(edit allocator, request)
+    expect allocator.suspects().is_empty()
+  }
+}
+
+test "the caller chooses how weak a suspect is" {
+  var allocator = Allocator.new([axis(1)], fans(2), Learning { suspect_below: 0.8 })
+  allocator.reset_strength(0, 0.8)
+  allocator.reset_strength(1, 0.75)
+  expect allocator.suspects() == [Suspect { actuator: 1, strength: 0.75, uncertainty: 0.2 }]
+
+  bad = Learning { suspect_below: each(-0.1, 1.1, F64.nan()) }
+  expect Allocator.new([], [], bad) fails :bad_suspect_below
+}
+
+test "a repaired actuator starts over, and takes its full share" {
+  var allocator = Allocator.new([axis(1)], fans(2))
+  for _ in 0..50 { _ = allocator.observe([1.0, 0.0], [0.0]) }
+  expect allocator.suspects().size == 1
+
+  allocator.reset_strength(0)
+  answer = allocator.allocate([10.0])
+  expect near(answer.commands, [0.5, 0.5]) and answer.suspects.is_empty()
+
+  expect allocator.reset_strength(2) fails :no_such_actuator(2)
+  expect allocator.reset_strength(0, each(-0.1, 2.1, F64.nan())) fails :bad_strength
+}
