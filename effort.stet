@@ -6,6 +6,7 @@
 pub module
 
 import ./estimator { Estimator, initial_uncertainty }
+import ./probing
 import ./rig { Rig, is_in_range, max_strength }
 import ./sharing
 
@@ -52,7 +53,13 @@ pub data Allocation {
   suspects: List<Suspect>,
 }
 
-pub type Allocator { rig: Rig, learning: Learning, estimator: Estimator, failed: List<Bool> }
+pub type Allocator {
+  rig: Rig,
+  learning: Learning,
+  estimator: Estimator,
+  failed: List<Bool>,
+  observations: Int = 0,
+}
   claim @estimator.strengths.size == @rig.actuators.size and @failed.size == @rig.actuators.size
   claim every pub method { identical(@rig, old @rig) }
   claim every pub method except [mark_failed, mark_working] { @failed == old @failed }
@@ -178,6 +185,7 @@ pub fn Allocator.observe(edit self, commands: [F64], measured: [F64]) -> List<F6
     @estimator.update(@rig.contributions(at, commands), measured[at], axis.noise, is_used)
   }
 
+  @observations += 1
   difference(measured, predicted)
 }
 
@@ -221,7 +229,10 @@ pub fn Allocator.reset_strength(edit self, actuator: Int, strength: F64 = 1.0) f
 
 fn Allocator.effort_unit(self, actuator: Int) -> F64 {
   if @failed[actuator] { return 0.0 }
-  @rig.actuators[actuator].travel()
+  travel = @rig.actuators[actuator].travel()
+  if not @learning.probing { return travel }
+  uncertainty = @estimator.uncertainty(actuator)
+  travel * probing.lean(actuator, @strengths()[actuator], uncertainty, @observations)
 }
 
 fn Allocator.check_actuator(self, actuator: Int) fails Refusal {

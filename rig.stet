@@ -35,6 +35,8 @@ pub data Learning {
   drift: F64 = 0.02,
   // An actuator is suspected once its estimate is below this, which is from 0 to 1.
   suspect_below: F64 = 0.5,
+  // Whether to shift work back and forth among actuators that seem weak, to find out which is.
+  probing: Bool = true,
 }
 
 // Each number is a position in the list of axes or of actuators.
