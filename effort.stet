@@ -6,6 +6,7 @@
 pub module
 
 import ./estimator { Estimator, initial_uncertainty }
+import ./misfit { Misfit }
 import ./probing
 import ./rig { Rig, is_in_range, max_strength }
 import ./sharing
@@ -57,6 +58,7 @@ pub type Allocator {
   rig: Rig,
   learning: Learning,
   estimator: Estimator,
+  misfits: List<Misfit>,
   failed: List<Bool>,
   observations: Int = 0,
 }
@@ -81,6 +83,7 @@ pub fn Allocator.new(
     rig: Rig.new(axes, actuators),
     learning,
     estimator: Estimator.new(actuators.size),
+    misfits: List.filled(axes.size, Misfit.new()),
     failed: List.filled(actuators.size, false),
   }
 }
@@ -169,20 +172,13 @@ pub fn Allocator.observe(edit self, commands: [F64], measured: [F64]) -> List<F6
     not @failed[i] and commands[i] != @rig.actuators[i].neutral
   })
 
-  // What's known of an actuator goes stale in proportion to how hard it works.
-  rate = (@learning.drift / initial_uncertainty).powi(2)
-  staleness = List.filled_by(commands.size, i => {
-    actuator = @rig.actuators[i]
-    if is_used[i] {
-      rate * ((commands[i] - actuator.neutral).abs() / actuator.travel())
-    } else {
-      0.0
-    }
-  })
+  if @misfits.any(misfit => misfit.is_alarming()) {
+    @estimator.forget(@staleness(commands, is_used))
+  }
 
-  @estimator.forget(staleness)
   for at, axis in @rig.axes {
-    @estimator.update(@rig.contributions(at, commands), measured[at], axis.noise, is_used)
+    contributions = @rig.contributions(at, commands)
+    @misfits[at].record(@estimator.update(contributions, measured[at], axis.noise, is_used))
   }
 
   @observations += 1
@@ -225,6 +221,17 @@ pub fn Allocator.reset_strength(edit self, actuator: Int, strength: F64 = 1.0) f
   @check_actuator(actuator)
   if not (0.0 <= strength <= max_strength) { fail :bad_strength }
   @estimator.reset(actuator, strength)
+}
+
+// The fraction to forget of what's known of each actuator. The harder one works, the likelier it is
+// to be behind a misfit.
+fn Allocator.staleness(self, commands: [F64], is_used: [Bool]) -> List<F64> {
+  rate = (@learning.drift / initial_uncertainty).powi(2)
+  List.filled_by(commands.size, i => {
+    if not is_used[i] { return 0.0 }
+    actuator = @rig.actuators[i]
+    rate * ((commands[i] - actuator.neutral).abs() / actuator.travel())
+  })
 }
 
 fn Allocator.effort_unit(self, actuator: Int) -> F64 {

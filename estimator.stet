@@ -58,13 +58,14 @@ pub fn Estimator.forget(edit self, fractions: [F64]) {
 
 // Learns from one axis, on which the actuators would have delivered `contributions` at full
 // strength.
+// Returns how far the measurement was from its prediction, in standard deviations.
 pub fn Estimator.update(
   edit self,
   contributions: [F64],
   measured: F64,
   noise: F64,
   is_used: [Bool],
-) {
+) -> F64 {
   require contributions.size == @strengths.size, is_used.size == @strengths.size
   claim @strengths.size == old @strengths.size
   claim every i, used in is_used { used or identical(@strengths[i], old @strengths[i]) }
@@ -79,7 +80,7 @@ pub fn Estimator.update(
 
   // Only an axis with no noise and next to no effort gets here, and dividing would lose every
   // digit.
-  if expected_variance < F64.smallest_normal() { return }
+  if expected_variance < F64.smallest_normal() { return 0.0 }
   variance = max(expected_variance, (surprise / outlier_deviations).powi(2))
   steps = links.map(link => link / variance.sqrt())
 
@@ -93,6 +94,8 @@ pub fn Estimator.update(
       if used or is_used[j] { row[j] -= steps[i] * steps[j] }
     }
   }
+
+  surprise / expected_variance.sqrt()
 }
 
 fn within_range(strength: F64) -> F64 {

@@ -30,9 +30,10 @@ pub data Actuator { effect: List<F64>, low: F64, high: F64, neutral: F64 = 0.0 }
 pub fn Actuator.travel(self) -> F64 { max(@high - @neutral, @neutral - @low) }
 
 pub data Learning {
-  // How far a strength may plausibly change in one observation at full effort, as a standard
-  // deviation from 0 to 0.2. More finds a failure sooner, and less gives steadier estimates.
-  drift: F64 = 0.02,
+  // How far a strength is taken to change in one observation at full effort, while the measurements
+  // don't fit. It's a standard deviation from 0 to 0.2. More finds a failure sooner, and less gives
+  // steadier estimates.
+  drift: F64 = 0.05,
   // An actuator is suspected once its estimate is below this, which is from 0 to 1.
   suspect_below: F64 = 0.5,
   // Whether to shift work back and forth among actuators that seem weak, to find out which is.

@@ -1,4 +1,5 @@
 import effort { Allocator, Learning }
+import math
 import ./near { near }
 import ./rigs { axis, fans, healthy }
 
@@ -13,12 +14,16 @@ test "one dead fan is picked out from identical ones, under a steady request" {
   expect allocator.suspects().map(suspect => suspect.actuator) == [dead]
 }
 
-test "without probing, identical fans share the blame, and the request is still met" {
+test "without probing, shares follow the estimates, and the request is still met" {
   var allocator = Allocator.new([axis(1)], fans(4), Learning { probing: false })
   var plant = healthy(4, 2)
   plant.strengths[0] = 0.0
   plant.hold(edit allocator, [15.0], 300)
-  expect near(allocator.strengths(), [0.75, 0.75, 0.75, 0.75], 0.02)
+  expect (math.sum(allocator.strengths()) / 4.0).is_near(0.75, 0.02)
+
+  level = 1.5 / math.dot(allocator.strengths(), allocator.strengths())
+  shares = allocator.strengths().map(strength => level * strength)
+  expect near(allocator.allocate([15.0]).commands, shares)
   expect near(plant.cycle(edit allocator, [15.0]), [15.0], 0.3)
 }
 

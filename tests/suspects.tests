@@ -1,6 +1,7 @@
 import effort { Allocator, Learning, Suspect }
+import random
 import ./near { near }
-import ./rigs { axis, corners, fans, healthy, vehicle }
+import ./rigs { axis, corners, deliver, fans, healthy, random_actuators, vehicle }
 
 test "a dead thruster is suspected soon, until it's marked as failed" {
   var allocator = vehicle(), plant = healthy(4, 1)
@@ -21,6 +22,19 @@ test "noise alone makes no suspects" {
   plant.noise = noise
   for _ in 0..3000 {
     request = List.filled_by(3, _ => 5.0 * plant.rng.normal())
+    _ = plant.cycle(edit allocator, request)
+    expect allocator.suspects().is_empty()
+  }
+}
+
+test "a sound rig that holds one request for a long time gets no suspects" {
+  var rng = random.new(each(0..3))
+  actuators = random_actuators(edit rng, 6, 12)
+  axes = List.filled_by(6, priority => axis(priority))
+  var allocator = Allocator.new(axes, actuators, Learning { probing: each(false, true) })
+  var plant = healthy(12, 3)
+  request = deliver(actuators, List.filled(12, 0.4), actuators.map(actuator => actuator.high))
+  for _ in 0..10_000 {
     _ = plant.cycle(edit allocator, request)
     expect allocator.suspects().is_empty()
   }
