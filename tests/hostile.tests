@@ -1,0 +1,61 @@
+// Drives an allocator through odd sequences of calls, looking for a panic or a request unsolved.
+
+import effort { Actuator, Allocator, Axis, Learning }
+import random
+import ./rigs { deliver }
+
+// A number of either sign from 10^-decades to 10^decades, or else 0.
+fn wild(edit rng: random.Rng, decades: F64) -> F64 {
+  if rng.chance(0.2) { return 0.0 }
+  (10.0).pow(decades * (2.0 * rng.float() - 1.0)).copysign(rng.normal())
+}
+
+fn exercise(edit rng: random.Rng, decades: F64) {
+  axes = List.filled_by(1 + rng.below(6), _ => {
+    Axis { priority: rng.below(3), noise: wild(edit rng, decades).abs() }
+  })
+
+  actuators = List.filled_by(1 + rng.below(10), _ => Actuator {
+    effect: List.filled_by(axes.size, _ => wild(edit rng, decades)),
+    low: -wild(edit rng, decades).abs(),
+    high: wild(edit rng, decades).abs(),
+  })
+
+  var allocator = Allocator.new(axes, actuators, Learning { drift: [0.0, 0.05, 0.2][rng.below(3)] })
+  var truth = List.filled(actuators.size, 1.0)
+  for _ in 0..60 {
+    chosen = rng.below(actuators.size)
+    match rng.below(12) {
+      0 => allocator.mark_failed(chosen)
+      1 => allocator.mark_working(chosen)
+      2 => allocator.reset_strength(chosen, F64(rng.below(3)))
+      3 => truth[chosen] = rng.float()
+      else => {}
+    }
+
+    answer = allocator.allocate(List.filled_by(axes.size, _ => wild(edit rng, decades)))
+    expect answer.unmet.all(value => value.is_finite())
+    expect answer.suspects.all(suspect => 0.0 <= suspect.uncertainty <= 0.2 + 1e-9)
+
+    var measured = deliver(actuators, truth, answer.commands).map(value => value.clamp(-1e30, 1e30))
+    if rng.chance(0.2) { measured[rng.below(axes.size)] = wild(edit rng, decades) }
+    _ = allocator.observe(answer.commands, measured)
+  }
+}
+
+test "numbers of every allowed size get an answer" (seed: u32) {
+  var rng = random.new(seed)
+  for decades in [0.0, 2.0, 8.0, 30.0] { exercise(edit rng, decades) }
+}
+
+test "the largest numbers don't overflow" {
+  huge = Axis { priority: 0, noise: each(0.0, 1e30), weight: 1e30 }
+  giant = Actuator { effect: [1e30, -1e30], low: -1e30, high: 1e30, neutral: -1e30 }
+  var allocator = Allocator.new([huge, huge], [giant, giant])
+  for _ in 0..50 {
+    expect allocator.allocate([1e30, -1e30]).unmet.all(value => value.is_finite())
+    _ = allocator.observe([1e30, 1e30], [-1e30, 1e30])
+  }
+
+  expect allocator.suspects().size == 2
+}
