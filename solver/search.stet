@@ -51,9 +51,10 @@ fn Bounds.snap(self, value: F64, slack: F64) -> F64 {
 pub fn solve(tiers: [Tier], bounds: [Bounds]) -> List<F64>? {
   var point = List.filled(bounds.size, 0.0), places = List.filled(bounds.size, Place.free)
 
-  // Ties go to the first variable, which is Bland's rule against cycles. Rounding can still invent
-  // a pull that leads back to where it began, so no release is tried twice from the same places.
+  // Rounding can invent a pull that leads back to where it began, so no release is tried twice from
+  // the same places.
   var tried = Set<(List<Place>, Int)>()
+  var last_stop = List<F64>()
 
   // A search typically takes about a step for each variable.
   for _ in 0..100 + 10 * bounds.size * bounds.size {
@@ -70,9 +71,18 @@ pub fn solve(tiers: [Tier], bounds: [Bounds]) -> List<F64>? {
       continue
     }
 
-    release = next.pulls.first_where(pull => {
-      is_inward(pull, places) and not tried.has((copy places, pull.variable))
-    })
+    pulls = next.pulls.filter(pull => is_inward(pull, places))
+
+    // The strongest pull of the highest tier is usually the quickest way on. If the last release
+    // went nowhere, the first variable goes instead, which is Bland's rule against cycles.
+    order = if point == last_stop {
+      pulls
+    } else {
+      pulls.sorted_by(pull => (pull.tier, -pull.force.abs()))
+    }
+
+    release = order.first_where(pull => not tried.has((copy places, pull.variable)))
+    last_stop = copy point
 
     if release is some(pull) {
       _ = tried.add((copy places, pull.variable))

@@ -96,3 +96,19 @@ test "the higher axes get what they would if the lower ones didn't exist" (seed:
   together = Allocator.new(axes, actuators).allocate(request)
   expect near(together.unmet[..higher.size], alone.unmet, 1e-7)
 }
+
+// The best commands are unique, so a search that stopped short would show as a difference.
+test "a large building's fans get the same commands in whichever order they're listed" (seed: u32) {
+  var rng = random.new(seed)
+  rooms = List.filled_by(5 + rng.below(16), _ => axis(rng.below(10)))
+  ducts = List.filled_by(10 + rng.below(50), _ => {
+    effect =
+      List.filled_by(rooms.size, _ => if rng.chance(0.2) { F64(rng.below(4) - 1) } else { 0.0 })
+    Actuator { effect, low: 0.0, high: 1.0 }
+  })
+
+  request = rooms.map(_ => if rng.chance(0.4) { 0.0 } else { F64(rng.below(6)) })
+  forward = Allocator.new(rooms, ducts).allocate(request)
+  backward = Allocator.new(rooms, ducts.reversed()).allocate(request)
+  expect near(forward.commands, backward.commands.reversed(), 1e-7)
+}
