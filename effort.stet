@@ -63,7 +63,9 @@ pub type Allocator {
   observations: Int = 0,
 }
   claim @estimator.strengths.size == @rig.actuators.size and @failed.size == @rig.actuators.size
-  claim every pub method { identical(@rig, old @rig) }
+  claim every pub method {
+    identical(@rig, old @rig) and identical(@learning, old @learning)
+  }
   claim every pub method except [mark_failed, mark_working] { @failed == old @failed }
   claim every pub method except [observe, reset_strength] { identical(@estimator, old @estimator) }
 
@@ -73,6 +75,10 @@ pub fn Allocator.new(
   learning: Learning = Learning {},
 ) -> Allocator fails SetupError {
   claim if succeeds { identical(result.actuators(), actuators) }
+  claim if succeeds {
+    identical(result.rig.axes, axes) and identical(result.learning, learning)
+  }
+
   claim if succeeds {
     every i: Int { not result.is_failed(i) }
   }
@@ -103,6 +109,7 @@ pub fn Allocator.is_failed(self, actuator: Int) -> Bool { @failed.get(actuator) 
 
 // Lists the actuators that seem to have failed, in order, apart from those already marked.
 pub fn Allocator.suspects(self) -> List<Suspect> {
+  claim every suspect in result { 0 <= suspect.actuator < @actuators().size }
   claim every i, strength in @strengths() {
     result.any(suspect => suspect.actuator == i)
       == (strength < @learning.suspect_below and not @is_failed(i))
@@ -124,14 +131,16 @@ pub fn Allocator.suspects(self) -> List<Suspect> {
   suspects
 }
 
+// Says that there's one command for each actuator, and that it keeps to the actuator's limits.
+pub spec fn Allocator.are_within_limits(self, commands: [F64]) -> Bool {
+  commands.size == @actuators().size
+    and every i, actuator in @actuators() { actuator.low <= commands[i] <= actuator.high }
+}
+
 // Returns the commands that come closest to the request, which has a value for each axis. Among
 // those that come equally close, it picks the ones that spread the work most evenly.
 pub fn Allocator.allocate(self, request: [F64]) -> Allocation fails Refusal {
-  claim if succeeds {
-    result.commands.size == @actuators().size
-      and every i, actuator in @actuators() { actuator.low <= result.commands[i] <= actuator.high }
-  }
-
+  claim if succeeds { @are_within_limits(result.commands) }
   claim if succeeds {
     every i, actuator in @actuators() {
       if @is_failed(i) { identical(result.commands[i], actuator.neutral) }
@@ -156,6 +165,10 @@ pub fn Allocator.allocate(self, request: [F64]) -> Allocation fails Refusal {
 // Learns from what was measured on each axis while `commands` were in effect. They needn't be the
 // latest ones, or come from `allocate`. Returns the measurements less what was predicted for them.
 pub fn Allocator.observe(edit self, commands: [F64], measured: [F64]) -> List<F64> fails Refusal {
+  claim succeeds
+    == (@are_within_limits(commands)
+      and measured.size == @rig.axes.size
+      and measured.all(is_in_range))
   claim if fails { identical(self, old self) }
   claim if succeeds {
     every i, actuator in @actuators() {
