@@ -13,3 +13,12 @@
 5. An actuator's strength estimate never changes while it sits unused, unless I set it myself.
 6. An actuator that weakens is found out, and its share moves to the rest.
 7. A call that is refused changes nothing.
+
+## Other rules
+- Among commands that come equally close to a request, the ones chosen have the least sum of squared efforts, apart from probing. An effort is a command's distance from neutral, as a fraction of the actuator's longer travel. So a weaker actuator is worked less.
+- A suspect stays in use until it's marked, and is driven to its limit if the others can't meet a request.
+- A neutral value has to be within its actuator's limits, or rules 1 and 2 would conflict.
+- Effects, limits, requests and measurements have to be from -1e30 to 1e30, so that their products fit in a float.
+- An influence on an axis that's under 1e-11 of the strongest actuator's is taken for rounding error.
+- `observe` refuses a command that's outside its actuator's limits.
+- `mark_working` keeps an actuator's estimate, and `reset_strength` keeps its mark.
