@@ -16,6 +16,8 @@ fn random_puzzle(edit rng: random.Rng) -> Puzzle {
     }),
     lows: List.filled_by(n, _ => -rng.below(3)),
     highs: List.filled_by(n, _ => rng.below(3)),
+    strengths: List.filled(n, 1.0),
+    units: List.filled(n, 1),
   }
 }
 

@@ -127,6 +127,7 @@ fn absorb(edit basis: List<Row>, take rows: List<Row>) -> List<Row> {
 
     var pivot = rows.swap_remove(at)
     for edit row in rows { pivot.eliminate(edit row, column) }
+    pivot.goal = without_dust(pivot.goal, pivot.goal_scale)
 
     // Besides this tier's earlier pivots, this removes what rounding left of the tiers above.
     pivot.reduce(basis)

@@ -1,23 +1,41 @@
 // A slow model of prioritized bounded least squares, in exact arithmetic, for small whole numbers.
 // It shares nothing with the solver. It minimizes one sum of squares, in which each priority weighs
-// 2^100 times the one below it and the variables' own squares weigh least.
+// 2^100 times the one below it and the variables' own squares weigh about 2^-124 of the lowest.
 
 import big { Integer }
 
 pub data Wish { effects: List<Int>, goal: Int, priority: Size }
-pub data Puzzle { wishes: List<Wish>, lows: List<Int>, highs: List<Int> }
+
+// Every wish sees variable i multiplied by strengths[i]. Its own square is measured in units[i].
+pub data Puzzle {
+  wishes: List<Wish>,
+  lows: List<Int>,
+  highs: List<Int>,
+  strengths: List<F64>,
+  units: List<Int>,
+}
+
+// Any float from 0.001 up is a whole number of 2^-62, so this loses nothing.
+fn fixed_point(value: F64) -> Integer {
+  Integer.from_float(value.ldexp(62)) else panic("it's finite")
+}
 
 // Row i says that the sum's derivative by variable i is 0. Its last item is the right-hand side.
 fn normal_equations(puzzle: Puzzle) -> List<List<Integer>> {
   n = puzzle.lows.size
+  factors = puzzle.strengths.map(fixed_point) + [fixed_point(1.0)]
+  var multiple = 1
+  for unit in puzzle.units { multiple *= unit }
+
   List.filled_by(n, i => List.filled_by(n + 1, j => {
-    var total = Integer.from_int(Int(i == j))
+    var total = Integer.from_int(0)
     for wish in puzzle.wishes {
       product = wish.effects[i] * (if j < n { wish.effects[j] } else { wish.goal })
-      total = total.add(Integer.from_int(product).shl(100 * (wish.priority + 1)))
+      total = total.add(Integer.from_int(product).shl(100 * wish.priority))
     }
 
-    total
+    own_square = if i == j { (multiple / puzzle.units[i]).pow(2) } else { 0 }
+    total.mul(factors[i]).mul(factors[j]).add_int(own_square)
   }))
 }
 

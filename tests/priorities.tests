@@ -1,0 +1,143 @@
+// Compares `allocate` with the exact model, on rigs that have weights, neutrals, uneven limits,
+// marks and learned strengths.
+
+import effort { Actuator, Allocator, Axis, Learning }
+import random
+import ./exact { Puzzle, Wish }
+import ./near { near }
+import ./rigs { axis, deliver, thruster }
+
+// Apart from the strengths, its numbers are small and whole. The model needs that, and it makes
+// ties, repeated rows and answers on a limit common.
+data Case {
+  axes: List<Axis>,
+  actuators: List<Actuator>,
+  strengths: List<F64>,
+  failed: List<Bool>,
+  request: List<F64>,
+}
+
+fn between(edit rng: random.Rng, low: Int, high: Int) -> F64 {
+  F64(low + rng.below(high - low + 1))
+}
+
+fn random_case(edit rng: random.Rng) -> Case {
+  axes = List.filled_by(1 + rng.below(5), _ => {
+    Axis { priority: rng.below(4), noise: 0.1, weight: between(edit rng, 1, 3) }
+  })
+
+  spread = 1 + rng.below(4)
+  actuators = List.filled_by(1 + rng.below(6), _ => {
+    neutral = between(edit rng, -5, 5)
+    Actuator {
+      effect: List.filled_by(axes.size, _ => between(edit rng, -spread, spread)),
+      low: neutral - between(edit rng, 0, 3),
+      high: neutral + between(edit rng, 0, 3),
+      neutral,
+    }
+  })
+
+  reach = rng.below(12)
+  Case {
+    axes,
+    actuators,
+    strengths: actuators.map(
+      _ => [0.001, 0.05 * rng.float() + 0.001, 0.5, 1.0, 1.0, 2.0][rng.below(6)]
+    ),
+    failed: actuators.map(_ => rng.chance(0.2)),
+    request: axes.map(_ => between(edit rng, -reach, reach)),
+  }
+}
+
+fn Case.allocator(self, learning: Learning) -> Allocator {
+  var allocator = Allocator.new(@axes, @actuators, learning)
+  for i, strength in @strengths {
+    allocator.reset_strength(i, strength)
+    if @failed[i] { allocator.mark_failed(i) }
+  }
+
+  allocator
+}
+
+fn whole(value: F64) -> Int { value.to_int() else panic("it's small") }
+
+// The model's variables are the commands less their neutrals.
+fn Case.best_commands(self) -> List<F64> {
+  lows = @actuators.map(one => whole(one.low - one.neutral))
+  highs = @actuators.map(one => whole(one.high - one.neutral))
+  offsets = exact.best_point(Puzzle {
+    wishes: List.filled_by(@axes.size, at => Wish {
+      effects: @actuators.map(one => whole(@axes[at].weight * one.effect[at])),
+      goal: whole(@axes[at].weight * @request[at]),
+      priority: @axes[at].priority,
+    }),
+    lows: List.filled_by(lows.size, i => if @failed[i] { 0 } else { lows[i] }),
+    highs: List.filled_by(highs.size, i => if @failed[i] { 0 } else { highs[i] }),
+    strengths: @strengths,
+    units: List.filled_by(lows.size, i => max(1, max(-lows[i], highs[i]))),
+  })
+
+  List.filled_by(offsets.size, i => @actuators[i].neutral + offsets[i])
+}
+
+test "the commands are the ones that exact arithmetic finds" (seed: u32) {
+  set_time_limit(120s)
+  var rng = random.new(seed)
+  for _ in 0..10 {
+    case = random_case(edit rng)
+    answer = case.allocator(Learning { probing: false }).allocate(case.request)
+    best = case.best_commands()
+    expect near(answer.commands, best, 1e-7)
+    expect near(answer.predicted, deliver(case.actuators, case.strengths, best))
+
+    // Rounding mustn't leave an actuator that has no work just off neutral, where it counts as
+    // used.
+    for i, actuator in case.actuators {
+      if best[i].is_near(actuator.neutral, 1e-15) { expect answer.commands[i] == actuator.neutral }
+    }
+  }
+}
+
+test "while it learns and probes, each axis gets what exact arithmetic gives it" (seed: u32) {
+  set_time_limit(120s)
+  var rng = random.new(seed)
+  var case = random_case(edit rng)
+  var allocator = case.allocator(Learning {})
+  truth = case.actuators.map(_ => [0.0, rng.float(), 1.0][rng.below(3)])
+  for _ in 0..4 {
+    for _ in 0..15 {
+      commands = allocator.allocate(case.axes.map(_ => 4.0 * rng.normal())).commands
+      _ = allocator.observe(commands, deliver(case.actuators, truth, commands))
+    }
+
+    case.strengths = allocator.strengths()
+    answer = allocator.allocate(case.request)
+    best = deliver(case.actuators, case.strengths, case.best_commands())
+    expect near(deliver(case.actuators, case.strengths, answer.commands), best)
+    expect near(answer.unmet, List.filled_by(best.size, at => case.request[at] - best[at]))
+  }
+}
+
+test "a request is met while an actuator is nearly dead" {
+  var allocator = Allocator.new([axis(1)], [thruster([10.0]), thruster([10.0])])
+  allocator.reset_strength(0, each(0.0, 0.01, 0.09))
+  wanted = each(5.0, 10.005)
+  expect near(allocator.allocate([wanted]).unmet, [0.0])
+}
+
+test "an effort is measured against the longer travel, and not the whole range" {
+  forward = Actuator { effect: [1.0], low: -0.25, high: 1.0 }
+  backward = Actuator { effect: [1.0], low: 4.0, high: 5.5, neutral: 5.0 }
+  allocator = Allocator.new([axis(1)], [thruster([1.0]), forward, backward])
+  expect near(allocator.allocate([0.75]).commands, [0.25, 0.25, 5.25])
+}
+
+test "requests that cancel out leave the actuators exactly at neutral" {
+  first = Actuator { effect: [-1.0, 0.0, -1.0], low: 2.0, high: 5.0, neutral: 2.0 }
+  second = Actuator { effect: [0.0, 1.0, -1.0], low: -4.0, high: 1.0, neutral: -2.0 }
+  var allocator =
+    Allocator.new([axis(1), axis(1), axis(1)], [first, second], Learning { probing: false })
+  allocator.reset_strength(0, 0.005537266873308465)
+  allocator.reset_strength(1, 0.5)
+  expect allocator.allocate([1.0, -1.0, -1.0]).commands == [2.0, -2.0]
+}
