@@ -1,6 +1,6 @@
-import effort { Allocator, Learning }
+import effort { Actuator, Allocator, Learning }
 import ./near { near }
-import ./rigs { axis, fans, healthy, vehicle }
+import ./rigs { axis, corners, fans, healthy, thruster, vehicle }
 
 test "an observation returns how far the prediction was off" {
   var allocator = Allocator.new([axis(1)], fans(2))
@@ -75,4 +75,65 @@ test "a bad observation is refused" {
 
 test "a drift that's out of range is refused" {
   expect Allocator.new([], [], Learning { drift: each(-0.1, 0.3, F64.nan()) }) fails :bad_drift
+}
+
+test "an observation is compared with the estimates that were held before it" {
+  var allocator = Allocator.new([axis(1)], fans(2))
+  allocator.reset_strength(0, 0.5)
+  expect allocator.observe([0.5, 0.25], [7.0]) == [2.0]
+}
+
+test "each axis is trusted as far as its own noise allows" {
+  apart = [thruster([10.0, 0.0]), thruster([0.0, 10.0])]
+  var allocator = Allocator.new([axis(1, 2.0), axis(1, 6.0)], apart)
+  _ = allocator.observe([1.0, 1.0], [6.0, 6.0])
+
+  // Each prediction has a variance of 4, so the estimates move 4/8 and 4/40 of the way to 0.6.
+  expect near(allocator.strengths(), [0.8, 0.96], 1e-6)
+}
+
+// Counts the observations that it takes to suspect a dead fan that has long been known as sound.
+fn time_to_suspect(drift: F64) -> Int {
+  var allocator = Allocator.new([axis(1)], fans(1), Learning { drift })
+  for _ in 0..200 { _ = allocator.observe([1.0], [10.0]) }
+
+  var count = 0
+  while allocator.suspects().is_empty() and count < 1000 {
+    _ = allocator.observe([1.0], [0.0])
+    count += 1
+  }
+
+  count
+}
+
+test "more drift finds a failure sooner" {
+  expect time_to_suspect(0.0) == 1000
+  expect 1000 > time_to_suspect(0.01) > time_to_suspect(0.05) > time_to_suspect(0.2)
+}
+
+test "the same is learned whatever unit the commands are in, and wherever neutral is" {
+  pulses = corners().map(one => {
+    Actuator { effect: one.effect.map(e => e / 400.0), low: 1100.0, high: 1900.0, neutral: 1500.0 }
+  })
+
+  var plain = vehicle(), pulsed = Allocator.new([axis(1), axis(2), axis(3)], pulses)
+  var plant = healthy(4, 6), twin = healthy(4, 6)
+  for strength in [1.0, 0.2, 0.7] {
+    (plant.strengths[1], twin.strengths[1]) = (strength, strength)
+    plant.weave(edit plain, 50)
+    twin.weave(edit pulsed, 50)
+    expect near(pulsed.strengths(), plain.strengths())
+  }
+}
+
+test "nothing is forgotten of a marked actuator, even if it's driven while nothing fits" {
+  var allocator = Allocator.new([axis(1)], fans(2))
+  for _ in 0..50 { _ = allocator.observe([0.0, 1.0], [3.0]) }
+  before = allocator.suspects()
+  expect before.size == 1
+
+  allocator.mark_failed(1)
+  for _ in 0..50 { _ = allocator.observe([1.0, 1.0], [100.0]) }
+  allocator.mark_working(1)
+  expect allocator.suspects() == before
 }
