@@ -1,0 +1,155 @@
+// Compares what an allocator learns with a plain Schmidt-Kalman filter, in its textbook form. The
+// two share no code, and no constants.
+
+import effort { Actuator, Allocator, Axis, Learning, Suspect }
+import math
+import random
+import ./near { near }
+import ./rigs { axis, deliver, random_actuators }
+
+type Matrix = List<List<F64>>
+
+fn matrix(size: Size, entry: fn(Int, Int) -> F64) -> Matrix {
+  List.filled_by(size, i => List.filled_by(size, j => entry(i, j)))
+}
+
+// Returns A P Aᵀ + Q.
+fn propagate(a: Matrix, p: Matrix, q: Matrix) -> Matrix {
+  matrix(p.size, (i, j) => math.dot(a[i], p.map(row => math.dot(row, a[j]))) + q[i][j])
+}
+
+type Filter {
+  axes: List<Axis>,
+  actuators: List<Actuator>,
+  drift: F64,
+  failed: List<Bool>,
+  strengths: List<F64>,
+  covariance: Matrix,
+  // For each axis, running means of its surprises and of their squares, in standard deviations.
+  means: List<F64>,
+  squares: List<F64>,
+}
+
+fn Filter.new(axes: [Axis], actuators: [Actuator], drift: F64) -> Filter {
+  Filter {
+    axes,
+    actuators,
+    drift,
+    failed: actuators.map(_ => false),
+    strengths: actuators.map(_ => 1.0),
+    covariance: matrix(actuators.size, (i, j) => if i == j { 0.04 } else { 0.0 }),
+    means: axes.map(_ => 0.0),
+    squares: axes.map(_ => 1.0),
+  }
+}
+
+fn Filter.reset(edit self, actuator: Int, strength: F64) {
+  @strengths[actuator] = max(strength, 0.001)
+  for i in 0..@strengths.size {
+    @covariance[i][actuator] = 0.0
+    @covariance[actuator][i] = 0.0
+  }
+
+  @covariance[actuator][actuator] = 0.04
+}
+
+// Lets each strength drift, by a variance that's in proportion to its effort.
+fn Filter.let_drift(edit self, efforts: [F64]) {
+  added = efforts.map(effort => @drift * @drift * effort)
+  decay = matrix(efforts.size, (i, j) => if i == j {
+    max(1.0 - added[i] / 0.04, 0.0).sqrt()
+  } else {
+    0.0
+  })
+
+  noise = matrix(efforts.size, (i, j) => if i == j { added[i] } else { 0.0 })
+  @covariance = propagate(decay, @covariance, noise)
+}
+
+fn Filter.measure(edit self, at: Int, offsets: [F64], efforts: [F64], measured: F64) {
+  n = offsets.size
+  h = List.filled_by(n, i => @actuators[i].effect[at] * offsets[i])
+  links = @covariance.map(row => math.dot(row, h))
+  surprise = measured - math.dot(h, @strengths)
+  expected = math.dot(h, links) + @axes[at].noise.powi(2) + 1e-8 * math.dot(h, h)
+
+  // A measurement that's over 3 deviations off is taken to be so noisy that it's just 3 off.
+  variance = max(expected, surprise * surprise / 9.0)
+  gains = List.filled_by(n, i => if efforts[i] == 0.0 { 0.0 } else { links[i] / variance })
+  for i, gain in gains {
+    @strengths[i] = (@strengths[i] + gain * surprise).clamp(0.001, 2.0)
+  }
+
+  // Joseph's form holds for any gains, including those that were set to 0.
+  kept = matrix(n, (i, j) => F64(Int(i == j)) - gains[i] * h[j])
+  noise = matrix(n, (i, j) => gains[i] * gains[j] * (variance - math.dot(h, links)))
+  @covariance = propagate(kept, @covariance, noise)
+
+  deviations = surprise / variance.sqrt()
+  @means[at] = 0.95 * @means[at] + 0.05 * deviations
+  @squares[at] = 0.95 * @squares[at] + 0.05 * deviations * deviations
+}
+
+fn Filter.observe(edit self, commands: [F64], measured: [F64]) {
+  offsets = List.filled_by(commands.size, i => commands[i] - @actuators[i].neutral)
+  efforts = List.filled_by(commands.size, i => {
+    Actuator { low, high, neutral, .. } = @actuators[i]
+    if @failed[i] { 0.0 } else { offsets[i].abs() / max(high - neutral, neutral - low) }
+  })
+
+  if @means.any(mean => mean.abs() > 0.7) or @squares.any(square => square > 2.5) {
+    @let_drift(efforts)
+  }
+
+  for at, value in measured { @measure(at, offsets, efforts, value) }
+}
+
+fn random_command(edit rng: random.Rng, actuator: Actuator) -> F64 {
+  if rng.chance(0.3) { return actuator.neutral }
+  actuator.low + 0.999 * rng.float() * (actuator.high - actuator.low)
+}
+
+test "an allocator learns what a plain filter does" (seed: u32) {
+  var rng = random.new(seed)
+  axes = List.filled_by(1 + rng.below(3), _ => axis(rng.below(2), 0.05 + rng.float()))
+  actuators = random_actuators(edit rng, axes.size, 1 + rng.below(5))
+  learning = Learning { drift: [0.0, 0.01, 0.05, 0.15][rng.below(4)], suspect_below: 1.0 }
+  var allocator = Allocator.new(axes, actuators, learning)
+  var filter = Filter.new(axes, actuators, learning.drift)
+  var truth = actuators.map(_ => rng.float())
+
+  for _ in 0..100 {
+    chosen = rng.below(actuators.size)
+    match rng.below(20) {
+      0 => {
+        allocator.mark_failed(chosen)
+        filter.failed[chosen] = true
+      }
+      1 | 2 => {
+        allocator.mark_working(chosen)
+        filter.failed[chosen] = false
+      }
+      3 => {
+        strength = 2.0 * rng.float()
+        allocator.reset_strength(chosen, strength)
+        filter.reset(chosen, strength)
+      }
+      4 | 5 => truth[chosen] = [0.0, rng.float(), 3.0][rng.below(3)]
+      else => {}
+    }
+
+    commands = actuators.map(actuator => random_command(edit rng, actuator))
+    var measured = deliver(actuators, truth, commands)
+    for at, one in axes { measured[at] += one.noise * rng.normal() }
+
+    predicted = deliver(actuators, filter.strengths, commands)
+    surprises = List.filled_by(axes.size, at => measured[at] - predicted[at])
+    expect near(allocator.observe(commands, measured), surprises, 1e-6)
+
+    filter.observe(commands, measured)
+    expect near(allocator.strengths(), filter.strengths, 1e-7)
+    for Suspect { actuator, uncertainty, .. } in allocator.suspects() {
+      expect uncertainty.is_near(filter.covariance[actuator][actuator].sqrt(), 1e-7)
+    }
+  }
+}
