@@ -5,8 +5,9 @@
 // share of the work, and a unit of 0 draws none.
 
 import ./rig { Actuator, Rig }
+import ./solver/scaling { Demand }
 import ./solver/search { Bounds }
-import ./solver/step { Equation, Tier }
+import ./solver/step { Tier }
 
 fn effort_bounds(actuator: Actuator, unit: F64) -> Bounds {
   if unit == 0.0 { return Bounds { low: 0.0, high: 0.0 } }
@@ -31,19 +32,18 @@ fn command_for(actuator: Actuator, unit: F64, bounds: Bounds, effort: F64) -> F6
   if effort < 0.0 { actuator.low } else { actuator.high }
 }
 
-fn tiers_for(rig: Rig, request: [F64], strengths: [F64], units: [F64]) -> List<Tier> {
+fn tiers_for(rig: Rig, request: [F64], strengths: [F64], units: [F64]) -> List<List<Demand>> {
   var priorities = rig.axes.map(axis => axis.priority).sorted().reversed()
   priorities.dedup()
 
   priorities.map(priority => {
-    var tier = Tier()
+    var tier = List<Demand>()
     for at, axis in rig.axes {
       if axis.priority != priority { continue }
-      coefficients = List.filled_by(units.size, i => {
-        axis.weight * rig.actuators[i].effect[at] * strengths[i] * units[i]
-      })
+      coefficients =
+        List.filled_by(units.size, i => { rig.actuators[i].effect[at] * strengths[i] * units[i] })
 
-      tier.push(Equation { coefficients, goal: axis.weight * request[at] })
+      tier.push(Demand { coefficients, goal: request[at], weight: axis.weight })
     }
 
     tier
@@ -62,6 +62,11 @@ pub fn commands_for(rig: Rig, request: [F64], strengths: [F64], units: [F64]) ->
   }
 
   bounds = List.filled_by(units.size, i => effort_bounds(rig.actuators[i], units[i]))
-  efforts = try search.solve(tiers_for(rig, request, strengths, units), bounds)
+  var tiers = List<Tier>()
+  for demands in take tiers_for(rig, request, strengths, units) {
+    tiers.push(scaling.tier_for(demands))
+  }
+
+  efforts = try search.solve(tiers, bounds)
   List.filled_by(units.size, i => command_for(rig.actuators[i], units[i], bounds[i], efforts[i]))
 }

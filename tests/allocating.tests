@@ -51,6 +51,29 @@ test "a tiny request is met too, as when a controller's output dies away" {
   expect near(answer.unmet, [0.0, 0.0, 0.0], wanted / 1e6)
 }
 
+test "an axis with next to no authority doesn't stop the others, or itself" {
+  tiny = each(1e-170, 1e-200, 1e-320)
+  axes = [axis(1), axis(each(0, 1, 2))]
+  allocator = Allocator.new(axes, [thruster([1.0, 0.0]), thruster([0.0, tiny])])
+  expect near(allocator.allocate([0.5, 0.0]).commands, [0.5, 0.0])
+  expect near(allocator.allocate([0.5, tiny / 4.0]).commands, [0.5, 0.25])
+  expect near(allocator.allocate([0.5, each(-1.0, -1e30)]).commands, [0.5, -1.0])
+}
+
+test "a request that's hopelessly out of reach still pulls in proportion" {
+  allocator = Allocator.new([axis(1), axis(1)], [thruster([1e-200, 1e-200])])
+  expect allocator.allocate([1.0, 0.0]).commands == [1.0]
+  expect allocator.allocate([1.0, -1.1]).commands == [-1.0]
+  expect allocator.allocate([1e30, -1e29]).commands == [1.0]
+}
+
+test "the least weight is enough for an axis that nothing competes with" {
+  light = Axis { ..axis(1), weight: each(1e-170, 5e-324) }
+  heavy = Axis { ..axis(each(0, 1, 2)), weight: 1e30 }
+  allocator = Allocator.new([light, heavy], [thruster([0.1, 0.0]), thruster([0.0, 1.0])])
+  expect near(allocator.allocate([0.05, 0.25]).commands, [0.5, 0.25])
+}
+
 test "one-way actuators stay off when asked to run backward" {
   answer = Allocator.new([axis(1)], fans(2)).allocate([-3.0])
   expect answer.commands == [0.0, 0.0] and answer.unmet == [-3.0]
@@ -68,7 +91,6 @@ test "a bad request is refused" {
   allocator = Allocator.new([axis(1)], fans(2))
   expect allocator.allocate([1.0, 2.0]) fails :wrong_axis_count
   expect allocator.allocate([each(F64.nan(), F64.infinity(), -1e31)]) fails :bad_value(0)
-  expect Allocator.new([axis(1)], [thruster([1e-200])]).allocate([1.0]) fails :unsolved
 }
 
 test "whatever some commands could deliver is met in full" (seed: u32) {

@@ -118,6 +118,54 @@ test "while it learns and probes, each axis gets what exact arithmetic gives it"
   }
 }
 
+// Returns 2^k for k from -bits to 80, which keeps a case's numbers under 1e30.
+fn random_scale(edit rng: random.Rng, bits: Int) -> F64 { (1.0).ldexp(80 - rng.below(bits + 81)) }
+
+test "the commands are the same whatever the size of each priority's units and weights" (
+  seed: u32,
+) {
+  set_time_limit(120s)
+  var rng = random.new(seed)
+  for _ in 0..10 {
+    case = random_case(edit rng)
+    var scaled = copy case
+    for priority in 0..4 {
+      (unit, weight) = (random_scale(edit rng, 950), random_scale(edit rng, 1070))
+      for at, one in case.axes {
+        if one.priority != priority { continue }
+        scaled.axes[at].weight *= weight
+        scaled.request[at] *= unit
+        for edit actuator in scaled.actuators { actuator.effect[at] *= unit }
+      }
+    }
+
+    answer = scaled.allocator(Learning { probing: false }).allocate(scaled.request)
+    expect near(answer.commands, case.best_commands(), 1e-7)
+  }
+}
+
+test "whatever can be met is met, however far apart the sizes within a priority" (seed: u32) {
+  var rng = random.new(seed)
+  for _ in 0..20 {
+    var case = random_case(edit rng)
+    possible = List.filled_by(case.actuators.size, i => {
+      Actuator { low, high, neutral, .. } = case.actuators[i]
+      if case.failed[i] { neutral } else { [low, high, (low + high) / 2.0][rng.below(3)] }
+    })
+
+    plain = copy case.actuators
+    wanted = deliver(plain, case.strengths, possible)
+    for at in 0..case.axes.size {
+      unit = random_scale(edit rng, 950)
+      case.request[at] = wanted[at] * unit
+      for edit actuator in case.actuators { actuator.effect[at] *= unit }
+    }
+
+    commands = case.allocator(Learning {}).allocate(case.request).commands
+    expect near(deliver(plain, case.strengths, commands), wanted, 1e-7)
+  }
+}
+
 test "a request is met while an actuator is nearly dead" {
   var allocator = Allocator.new([axis(1)], [thruster([10.0]), thruster([10.0])])
   allocator.reset_strength(0, each(0.0, 0.01, 0.09))
