@@ -13,6 +13,11 @@ import math
 // actuator drop its real work to help a higher axis.
 pub const resolution = 1e-11
 
+// The same for the goal of an equation that can be met. It's finer, since that goal is divided by a
+// coefficient that may be as small as `resolution`, and the tiers below have to live with the
+// result.
+const pivot_resolution = 1e-14
+
 // Asks that the dot product of the coefficients and the variables be `goal`.
 pub data Equation { coefficients: List<F64>, goal: F64 }
 
@@ -64,7 +69,6 @@ fn rotate(edit xs: [F64], edit ys: [F64], cos: F64, sin: F64) {
 fn Row.drop_dust(edit self) {
   for edit value in @free { value = without_dust(value, @scale) }
   for edit value in @held { value = without_dust(value, @scale) }
-  @goal = without_dust(@goal, @goal_scale)
 }
 
 // Subtracts the part of this row that the basis has already decided.
@@ -127,13 +131,15 @@ fn absorb(edit basis: List<Row>, take rows: List<Row>) -> List<Row> {
 
     var pivot = rows.swap_remove(at)
     for edit row in rows { pivot.eliminate(edit row, column) }
-    pivot.goal = without_dust(pivot.goal, pivot.goal_scale)
+    if pivot.goal.abs() < pivot_resolution * pivot.goal_scale { pivot.goal = 0.0 }
 
     // Besides this tier's earlier pivots, this removes what rounding left of the tiers above.
     pivot.reduce(basis)
     pivot.normalize()
     basis.push(pivot)
   }
+
+  for edit row in rows { row.goal = without_dust(row.goal, row.goal_scale) }
 
   rows
 }

@@ -37,6 +37,12 @@ test "an effect that is only rounding error doesn't draw an actuator from its wo
   expect near(allocator.allocate([5.0, -0.5]).commands, [1.0, -0.5])
 }
 
+test "a faint effect on higher axes doesn't pin an actuator that a lower axis needs" {
+  actuators = [thruster([1.0, 1.0, 0.0]), thruster([1e-9, 0.0, 1.0])]
+  allocator = Allocator.new([axis(2), axis(2), axis(1)], actuators)
+  expect near(allocator.allocate([0.5 + 0.001e-9, 0.5, 0.001]).commands, [0.5, 0.001], 1e-6)
+}
+
 test "the unit of a command doesn't change an actuator's share" {
   pulses = Actuator { effect: [0.025], low: 1100.0, high: 1900.0, neutral: 1500.0 }
   allocator = Allocator.new([axis(1)], [thruster([10.0]), pulses])

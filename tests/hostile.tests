@@ -1,6 +1,7 @@
 // Drives an allocator through odd sequences of calls, looking for a panic or a request unsolved.
 
 import effort { Actuator, Allocator, Axis, Learning }
+import math
 import random
 import ./rigs { deliver }
 
@@ -10,17 +11,20 @@ fn wild(edit rng: random.Rng, decades: F64) -> F64 {
   (10.0).pow(decades * (2.0 * rng.float() - 1.0)).copysign(rng.normal())
 }
 
+fn wild_actuators(edit rng: random.Rng, axes: Size, decades: F64) -> List<Actuator> {
+  List.filled_by(1 + rng.below(10), _ => Actuator {
+    effect: List.filled_by(axes, _ => wild(edit rng, decades)),
+    low: -wild(edit rng, decades).abs(),
+    high: wild(edit rng, decades).abs(),
+  })
+}
+
 fn exercise(edit rng: random.Rng, decades: F64) {
   axes = List.filled_by(1 + rng.below(6), _ => {
     Axis { priority: rng.below(3), noise: wild(edit rng, decades).abs() }
   })
 
-  actuators = List.filled_by(1 + rng.below(10), _ => Actuator {
-    effect: List.filled_by(axes.size, _ => wild(edit rng, decades)),
-    low: -wild(edit rng, decades).abs(),
-    high: wild(edit rng, decades).abs(),
-  })
-
+  actuators = wild_actuators(edit rng, axes.size, decades)
   var allocator = Allocator.new(axes, actuators, Learning { drift: [0.0, 0.05, 0.2][rng.below(3)] })
   var truth = List.filled(actuators.size, 1.0)
   for _ in 0..60 {
@@ -46,6 +50,20 @@ fn exercise(edit rng: random.Rng, decades: F64) {
 test "numbers of every allowed size get an answer" (seed: u32) {
   var rng = random.new(seed)
   for decades in [0.0, 2.0, 8.0, 30.0] { exercise(edit rng, decades) }
+}
+
+test "what can be delivered is, when influences on an axis are up to 1e8 apart" {
+  var rng = random.new(1)
+  for _ in 0..5000 {
+    axes = List.filled_by(1 + rng.below(6), _ => Axis { priority: rng.below(3), noise: 0.1 })
+    actuators = wild_actuators(edit rng, axes.size, 2.0)
+    commands = actuators.map(one => [one.low, one.high, (one.low + one.high) / 2.0][rng.below(3)])
+    request = deliver(actuators, actuators.map(_ => 1.0), commands)
+    for at, unmet in Allocator.new(axes, actuators).allocate(request).unmet {
+      reach = math.sum_of(actuators, one => one.effect[at].abs() * (one.high - one.low))
+      expect unmet.abs() <= 1e-7 * reach
+    }
+  }
 }
 
 test "the largest numbers don't overflow" {
