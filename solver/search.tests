@@ -44,7 +44,12 @@ test "the search finds the point that exact arithmetic does" {
   }
 }
 
-test "an overflow gives no answer" {
+test "a goal that's too far off for a float ends at the bound" {
   equation = Equation { coefficients: [1e-100], goal: 1e300 }
+  expect solve([[equation]], [Bounds { low: -1.0, high: 1.0 }]) == some([1.0])
+}
+
+test "a number that has overflowed gives no answer" {
+  equation = Equation { coefficients: [F64.infinity()], goal: 1.0 }
   expect solve([[equation]], [Bounds { low: -1.0, high: 1.0 }]) is none
 }

@@ -18,6 +18,10 @@ pub const resolution = 1e-11
 // result.
 const pivot_resolution = 1e-14
 
+// A chain of faint coefficients can multiply a goal until it overflows. A step this long is stopped
+// by a bound almost at once, so little but its sign matters.
+const max_goal = 1e120
+
 // Asks that the dot product of the coefficients and the variables be `goal`.
 pub data Equation { coefficients: List<F64>, goal: F64 }
 
@@ -87,7 +91,7 @@ fn Row.normalize(edit self) {
   factor = 1.0 / math.dot(@free, @free).sqrt()
   for edit value in @free { value *= factor }
   for edit value in @held { value *= factor }
-  @goal *= factor
+  @goal = (factor * @goal).clamp(-max_goal, max_goal)
 }
 
 // Zeroes a free column of `other` by a Givens rotation, which keeps the sum of squared errors.

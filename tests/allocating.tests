@@ -73,6 +73,20 @@ test "a request that's hopelessly out of reach still pulls in proportion" {
   expect allocator.allocate([1e30, -1e29]).commands == [1.0]
 }
 
+// Each axis is disturbed by the actuator before, and its own actuator is too faint to make up for
+// it.
+test "a long chain of faint effects gets an answer" {
+  (count, faint) = each((40, 1e-10), (120, 1e-3))
+  axes = List.filled_by(count, at => axis(-at))
+  actuators = List.filled_by(count, i => thruster(List.filled_by(count, at => {
+    if at == i + 1 { 1.0 } else if at == i { faint } else { 0.0 }
+  })))
+
+  request = List.filled_by(count, at => if at == 0 { faint / 2.0 } else { 0.0 })
+  expected = List.filled_by(count, i => if i == 0 { 0.5 } else { (-1.0).powi(i) })
+  expect near(Allocator.new(axes, actuators).allocate(request).commands, expected)
+}
+
 test "the least weight is enough for an axis that nothing competes with" {
   light = Axis { ..axis(1), weight: each(1e-170, 5e-324) }
   heavy = Axis { ..axis(each(0, 1, 2)), weight: 1e30 }

@@ -5,10 +5,10 @@ import math
 import random
 import ./rigs { deliver }
 
-// A number of either sign from 10^-decades to 10^decades, or else 0.
+// A number of either sign from 10^-decades to 10^decades, but no more than 1e30, or else 0.
 fn wild(edit rng: random.Rng, decades: F64) -> F64 {
   if rng.chance(0.2) { return 0.0 }
-  (10.0).pow(decades * (2.0 * rng.float() - 1.0)).copysign(rng.normal())
+  (10.0).pow((decades + min(decades, 30.0)) * rng.float() - decades).copysign(rng.normal())
 }
 
 fn wild_actuators(edit rng: random.Rng, axes: Size, decades: F64) -> List<Actuator> {
@@ -21,7 +21,12 @@ fn wild_actuators(edit rng: random.Rng, axes: Size, decades: F64) -> List<Actuat
 
 fn exercise(edit rng: random.Rng, decades: F64) {
   axes = List.filled_by(1 + rng.below(6), _ => {
-    Axis { priority: rng.below(3), noise: wild(edit rng, decades).abs() }
+    weight = wild(edit rng, decades).abs()
+    Axis {
+      priority: rng.below(3),
+      noise: wild(edit rng, decades).abs(),
+      weight: if weight > 0.0 { weight } else { 1.0 },
+    }
   })
 
   actuators = wild_actuators(edit rng, axes.size, decades)
@@ -49,7 +54,7 @@ fn exercise(edit rng: random.Rng, decades: F64) {
 
 test "numbers of every allowed size get an answer" (seed: u32) {
   var rng = random.new(seed)
-  for decades in [0.0, 2.0, 8.0, 30.0] { exercise(edit rng, decades) }
+  for decades in [0.0, 2.0, 8.0, 30.0, 160.0, 324.0] { exercise(edit rng, decades) }
 }
 
 test "what can be delivered is, when influences on an axis are up to 1e8 apart" {
