@@ -5,6 +5,9 @@
 
 pub module
 
+// A control loop can't afford a panic. This covers every module that's imported below, too.
+must not panic
+
 import ./estimator { Estimator, initial_uncertainty }
 import ./misfit { Misfit }
 import ./probing
@@ -60,9 +63,11 @@ pub type Allocator {
   estimator: Estimator,
   misfits: List<Misfit>,
   failed: List<Bool>,
+  // This only sets the phase of the probing, so it may wrap.
   observations: Int = 0,
 }
   claim @estimator.strengths.size == @rig.actuators.size and @failed.size == @rig.actuators.size
+  claim @misfits.size == @rig.axes.size
   claim every pub method {
     identical(@rig, old @rig) and identical(@learning, old @learning)
   }
@@ -140,6 +145,7 @@ pub spec fn Allocator.are_within_limits(self, commands: [F64]) -> Bool {
 // Returns the commands that come closest to the request, which has a value for each axis. Among
 // those that come equally close, it picks the ones that spread the work most evenly.
 pub fn Allocator.allocate(self, request: [F64]) -> Allocation fails Refusal {
+  claim terminates
   claim if succeeds { @are_within_limits(result.commands) }
   claim if succeeds {
     every i, actuator in @actuators() {
@@ -165,6 +171,7 @@ pub fn Allocator.allocate(self, request: [F64]) -> Allocation fails Refusal {
 // Learns from what was measured on each axis while `commands` were in effect. They needn't be the
 // latest ones, or come from `allocate`. Returns the measurements less what was predicted for them.
 pub fn Allocator.observe(edit self, commands: [F64], measured: [F64]) -> List<F64> fails Refusal {
+  claim terminates
   claim succeeds
     == (@are_within_limits(commands)
       and measured.size == @rig.axes.size
@@ -194,7 +201,7 @@ pub fn Allocator.observe(edit self, commands: [F64], measured: [F64]) -> List<F6
     @misfits[at].record(@estimator.update(contributions, measured[at], axis.noise, is_used))
   }
 
-  @observations += 1
+  @observations = @observations +% 1
   difference(measured, predicted)
 }
 
@@ -239,6 +246,8 @@ pub fn Allocator.reset_strength(edit self, actuator: Int, strength: F64 = 1.0) f
 // The fraction to forget of what's known of each actuator. The harder one works, the likelier it is
 // to be behind a misfit.
 fn Allocator.staleness(self, commands: [F64], is_used: [Bool]) -> List<F64> {
+  require commands.size == @rig.actuators.size, is_used.size == commands.size
+
   rate = (@learning.drift / initial_uncertainty).powi(2)
   List.filled_by(commands.size, i => {
     if not is_used[i] { return 0.0 }
@@ -248,6 +257,9 @@ fn Allocator.staleness(self, commands: [F64], is_used: [Bool]) -> List<F64> {
 }
 
 fn Allocator.effort_unit(self, actuator: Int) -> F64 {
+  require 0 <= actuator < @failed.size
+  claim result >= 0.0
+
   if @failed[actuator] { return 0.0 }
   travel = @rig.actuators[actuator].travel()
   if not @learning.probing { return travel }
@@ -260,6 +272,8 @@ fn Allocator.check_actuator(self, actuator: Int) fails Refusal {
 }
 
 fn Allocator.check_axis_values(self, values: [F64]) fails Refusal {
+  claim if succeeds { values.size == @rig.axes.size }
+
   if values.size != @rig.axes.size { fail :wrong_axis_count }
   if values.find_where(value => not is_in_range(value)) is some(at) { fail :bad_value(at) }
 }
@@ -273,5 +287,7 @@ fn Allocator.check_commands(self, commands: [F64]) fails Refusal {
 }
 
 fn difference(values: [F64], others: [F64]) -> List<F64> {
+  require values.size == others.size
+
   List.filled_by(values.size, at => values[at] - others[at])
 }

@@ -21,6 +21,8 @@ const model_error = 1e-4
 
 pub type Estimator { pub readonly strengths: List<F64>, covariance: List<List<F64>> }
   claim every strength in @strengths { min_strength <= strength <= max_strength }
+  claim @covariance.size == @strengths.size
+  claim every row in @covariance { row.size == @strengths.size }
 
 pub fn Estimator.new(count: Size) -> Estimator {
   claim result.strengths.size == count
@@ -34,10 +36,16 @@ pub fn Estimator.new(count: Size) -> Estimator {
 }
 
 // The standard deviation of an actuator's estimate.
-pub fn Estimator.uncertainty(self, actuator: Int) -> F64 { @covariance[actuator][actuator].sqrt() }
+pub fn Estimator.uncertainty(self, actuator: Int) -> F64 {
+  require 0 <= actuator < @strengths.size
+
+  @covariance[actuator][actuator].sqrt()
+}
 
 // Starts an actuator over at the given strength.
 pub fn Estimator.reset(edit self, actuator: Int, strength: F64) {
+  require 0 <= actuator < @strengths.size, not strength.is_nan()
+
   @strengths[actuator] = within_range(strength)
   @forget(List.filled_by(@strengths.size, i => if i == actuator { 1.0 } else { 0.0 }))
 }
@@ -85,9 +93,9 @@ pub fn Estimator.update(
   steps = links.map(link => link / variance.sqrt())
 
   for i, used in is_used {
-    if used {
-      @strengths[i] = within_range(@strengths[i] + steps[i] * surprise / variance.sqrt())
-    }
+    // No input is known to give a NaN, but that isn't proved, and one would spoil every command.
+    learned = @strengths[i] + steps[i] * surprise / variance.sqrt()
+    if used and not learned.is_nan() { @strengths[i] = within_range(learned) }
 
     edit row = @covariance[i]
     for j in 0..row.size {

@@ -1,4 +1,6 @@
+import random
 import /tests/near { near }
+import /tests/rigs { wild }
 
 test "a measurement as doubtful as the estimate moves it halfway" {
   var estimator = Estimator.new(1)
@@ -37,4 +39,22 @@ test "forgetting leads back to the initial uncertainty, and no further" {
   _ = estimator.update([10.0], 10.0, 0.1, [true])
   for _ in 0..1000 { estimator.forget([0.1]) }
   expect estimator.uncertainty(0).is_near(0.2, 1e-9)
+}
+
+// `update` passes over a NaN and `lean` over a wild uncertainty, so neither would show elsewhere.
+test "every uncertainty stays from 0 to 0.2, whatever the size of the numbers" (seed: u32) {
+  var rng = random.new(seed)
+  for decades in [0.0, 2.0, 30.0, 160.0] {
+    count = 1 + rng.below(6)
+    var estimator = Estimator.new(count)
+    for _ in 0..100 {
+      if rng.chance(0.1) { estimator.forget(List.filled_by(count, _ => rng.float())) }
+      contributions = List.filled_by(count, _ => wild(edit rng, decades) * wild(edit rng, decades))
+      measured = if rng.chance(0.2) { wild(edit rng, decades) } else { math.sum(contributions) }
+      noise = if rng.chance(0.5) { 0.0 } else { wild(edit rng, decades).abs() }
+      is_used = contributions.map(_ => rng.chance(0.8))
+      expect not estimator.update(contributions, measured, noise, is_used).is_nan()
+      for i in 0..count { expect 0.0 <= estimator.uncertainty(i) <= 0.2 + 1e-9 }
+    }
+  }
 }

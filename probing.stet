@@ -16,8 +16,13 @@ const base_frequency = 1.0 / 40.0
 // lost strength that's still in doubt, so it's 1 for a sound actuator, and calms as the doubt
 // clears.
 pub fn lean(actuator: Int, strength: F64, uncertainty: F64, observations: Int) -> F64 {
+  claim 0.5 <= result <= 1.5
+
   doubt = min(max(1.0 - strength, 0.0), uncertainty)
   frequency = base_frequency * (1.0 + (F64(actuator) * golden_ratio).floor_mod(1.0))
   turn = (frequency * F64(observations)).floor_mod(1.0)
-  1.0 + doubt * (math.tau * turn).sin()
+  factor = 1.0 + doubt * (math.tau * turn).sin()
+
+  // An uncertainty is from 0 to 0.2, but that's only tested. Any other mustn't upset the request.
+  if 0.5 <= factor <= 1.5 { factor } else { 1.0 }
 }

@@ -26,6 +26,8 @@ pub data Axis {
 // An actuator delivers `effect[axis] * strength * (command - neutral)` on each axis.
 pub data Actuator { effect: List<F64>, low: F64, high: F64, neutral: F64 = 0.0 }
 
+pub spec fn Actuator.has_valid_limits(self) -> Bool { -1e30 <= @low <= @neutral <= @high <= 1e30 }
+
 // The farthest that a command can be from neutral.
 pub fn Actuator.travel(self) -> F64 { max(@high - @neutral, @neutral - @low) }
 
@@ -69,7 +71,7 @@ pub fn is_in_range(value: F64) -> Bool { -max_magnitude <= value <= max_magnitud
 
 pub type Rig { pub readonly axes: List<Axis>, pub readonly actuators: List<Actuator> }
   claim every actuator in @actuators {
-    actuator.effect.size == @axes.size and actuator.low <= actuator.neutral <= actuator.high
+    actuator.effect.size == @axes.size and actuator.has_valid_limits()
   }
 
 pub fn Rig.new(axes: [Axis], actuators: [Actuator]) -> Rig fails SetupError {

@@ -10,6 +10,8 @@ import ./solver/search { Bounds }
 import ./solver/step { Tier }
 
 fn effort_bounds(actuator: Actuator, unit: F64) -> Bounds {
+  proved require actuator.has_valid_limits() and unit >= 0.0
+
   if unit == 0.0 { return Bounds { low: 0.0, high: 0.0 } }
   Bounds {
     low: (actuator.low - actuator.neutral) / unit,
@@ -33,6 +35,13 @@ fn command_for(actuator: Actuator, unit: F64, bounds: Bounds, effort: F64) -> F6
 }
 
 fn tiers_for(rig: Rig, request: [F64], strengths: [F64], units: [F64]) -> List<List<Demand>> {
+  require request.size == rig.axes.size
+  require strengths.size == rig.actuators.size, units.size == rig.actuators.size
+
+  claim every tier in result {
+    every demand in tier { demand.coefficients.size == units.size }
+  }
+
   var priorities = rig.axes.map(axis => axis.priority).sorted().reversed()
   priorities.dedup()
 
@@ -54,6 +63,7 @@ fn tiers_for(rig: Rig, request: [F64], strengths: [F64], units: [F64]) -> List<L
 pub fn commands_for(rig: Rig, request: [F64], strengths: [F64], units: [F64]) -> List<F64>? {
   require request.size == rig.axes.size
   require strengths.size == rig.actuators.size, units.size == rig.actuators.size
+  proved require every unit in units { unit >= 0.0 }
   claim if result is some(commands) {
     commands.size == rig.actuators.size and every i, actuator in rig.actuators {
       actuator.low <= commands[i] <= actuator.high
@@ -64,7 +74,9 @@ pub fn commands_for(rig: Rig, request: [F64], strengths: [F64], units: [F64]) ->
   bounds = List.filled_by(units.size, i => effort_bounds(rig.actuators[i], units[i]))
   var tiers = List<Tier>()
   for demands in take tiers_for(rig, request, strengths, units) {
-    tiers.push(scaling.tier_for(demands))
+    invariant every tier in tiers { step.has_width(tier, units.size) }
+
+    tiers.push(scaling.tier_for(demands, units.size))
   }
 
   efforts = try search.solve(tiers, bounds)

@@ -31,7 +31,10 @@ fn Scale.new(demand: Demand) -> Scale {
 
 // Returns equations whose largest coefficient is near 1, and that are best met where the demands
 // are.
-pub fn tier_for(take demands: List<Demand>) -> Tier {
+pub fn tier_for(take demands: List<Demand>, width: Size) -> Tier {
+  proved require every demand in demands { demand.coefficients.size == width }
+  claim step.has_width(result, width)
+
   // One that no variable affects has no bearing on the answer, and no size.
   demands.retain(demand => demand.coefficients.any(value => value != 0.0))
   scales = demands.map(demand => Scale.new(demand))
@@ -39,6 +42,8 @@ pub fn tier_for(take demands: List<Demand>) -> Tier {
 
   var tier = Tier()
   for at, Demand { coefficients, goal, weight } in take demands {
+    invariant step.has_width(tier, width)
+
     Scale { size, boost } = scales[at]
     (fraction, power) = weight.frexp()
     shift = power - min(largest, size + max_gap)

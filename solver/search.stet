@@ -14,6 +14,9 @@ type Place = free | at_low | at_high
 data Blocker { variable: Int, place: Place, fraction: F64 }
 
 fn first_blocker(point: [F64], change: [F64], bounds: [Bounds]) -> Blocker? {
+  require point.size == bounds.size, change.size == bounds.size
+  claim if result is some(blocker) { 0 <= blocker.variable < bounds.size }
+
   slack = step.resolution * step.largest_magnitude(point)
   var first: Blocker? = none
   for variable, amount in change {
@@ -34,6 +37,8 @@ fn first_blocker(point: [F64], change: [F64], bounds: [Bounds]) -> Blocker? {
 }
 
 fn is_inward(pull: Pull, places: [Place]) -> Bool {
+  require 0 <= pull.variable < places.size
+
   places[pull.variable] == if pull.force > 0.0 { Place.at_low } else { Place.at_high }
 }
 
@@ -49,6 +54,9 @@ fn Bounds.snap(self, value: F64, slack: F64) -> F64 {
 // then the least sum of squares. Returns none if the arithmetic overflows or the search doesn't
 // end.
 pub fn solve(tiers: [Tier], bounds: [Bounds]) -> List<F64>? {
+  proved require every tier in tiers { step.has_width(tier, bounds.size) }
+  claim if result is some(values) { values.size == bounds.size }
+
   var point = List.filled(bounds.size, 0.0), places = List.filled(bounds.size, Place.free)
 
   // Rounding can invent a pull that leads back to where it began, so no release is tried twice from
@@ -57,7 +65,8 @@ pub fn solve(tiers: [Tier], bounds: [Bounds]) -> List<F64>? {
   var last_stop = List<F64>()
 
   // A search typically takes about a step for each variable.
-  for _ in 0..100 + 10 * bounds.size * bounds.size {
+  max_steps = bounds.size.saturating_mul(10 * bounds.size).saturating_add(100)
+  for _ in 0..max_steps {
     next = step.best_step(tiers, point, places.map(place => place != :free))
     if not next.change.all(amount => amount.is_finite()) { return none }
 

@@ -28,6 +28,11 @@ pub data Equation { coefficients: List<F64>, goal: F64 }
 // Equations of equal priority, whose squared errors are added up.
 pub type Tier = List<Equation>
 
+// Says that each equation has a coefficient for each of `count` variables.
+pub spec fn has_width(tier: [Equation], count: Int) -> Bool {
+  every equation in tier { equation.coefficients.size == count }
+}
+
 // Says that moving a held variable in the direction of `force` helps `tier`, and costs the tiers
 // above nothing. The sum of the variables' squares counts as one more tier, after the last.
 pub data Pull { variable: Int, tier: Int, force: F64 }
@@ -42,6 +47,14 @@ pub data Step {
 // An equation on the change of the variables, with its coefficients split by whether they may move.
 // The scales are the sizes of the numbers that it came from, which bound its rounding error.
 type Row { free: List<F64>, held: List<F64>, goal: F64, scale: F64, goal_scale: F64 }
+
+spec fn Row.has_shape(self, free: Int, held: Int) -> Bool {
+  @free.size == free and @held.size == held
+}
+
+spec fn have_shape(rows: [Row], free: Int, held: Int) -> Bool {
+  every row in rows { row.has_shape(free, held) }
+}
 
 pub fn largest_magnitude(values: [F64]) -> F64 {
   var largest = 0.0
@@ -71,12 +84,17 @@ fn rotate(edit xs: [F64], edit ys: [F64], cos: F64, sin: F64) {
 }
 
 fn Row.drop_dust(edit self) {
+  claim @has_shape(old @free.size, old @held.size)
+
   for edit value in @free { value = without_dust(value, @scale) }
   for edit value in @held { value = without_dust(value, @scale) }
 }
 
 // Subtracts the part of this row that the basis has already decided.
 fn Row.reduce(edit self, basis: [Row]) {
+  proved require have_shape(basis, @free.size, @held.size)
+  claim @has_shape(old @free.size, old @held.size)
+
   for row in basis {
     overlap = math.dot(@free, row.free)
     if overlap == 0.0 { continue }
@@ -88,6 +106,8 @@ fn Row.reduce(edit self, basis: [Row]) {
 }
 
 fn Row.normalize(edit self) {
+  claim @has_shape(old @free.size, old @held.size)
+
   factor = 1.0 / math.dot(@free, @free).sqrt()
   for edit value in @free { value *= factor }
   for edit value in @held { value *= factor }
@@ -96,6 +116,10 @@ fn Row.normalize(edit self) {
 
 // Zeroes a free column of `other` by a Givens rotation, which keeps the sum of squared errors.
 fn Row.eliminate(edit self, edit other: Row, column: Int) {
+  proved require other.has_shape(@free.size, @held.size) and 0 <= column < @free.size
+  claim other.has_shape(@free.size, @held.size)
+  claim @has_shape(old @free.size, old @held.size)
+
   if other.free[column] == 0.0 { return }
   length = @free[column].hypot(other.free[column])
   (cos, sin) = (@free[column] / length, other.free[column] / length)
@@ -113,6 +137,8 @@ fn rotated_scales(x: F64, y: F64, cos: F64, sin: F64) -> (F64, F64) {
 
 // Returns the row and column of the largest free coefficient, unless they're all 0.
 fn find_pivot(rows: [Row]) -> (Int, Int)? {
+  claim if result is some((at, column)) { 0 <= at < rows.size and 0 <= column < rows[at].free.size }
+
   var pivot: (Int, Int)? = none, largest = 0.0
   for at, row in rows {
     for column, value in row.free {
@@ -124,17 +150,28 @@ fn find_pivot(rows: [Row]) -> (Int, Int)? {
 }
 
 // Adds what the free variables can meet of a tier to the basis, and returns the rest.
-fn absorb(edit basis: List<Row>, take rows: List<Row>) -> List<Row> {
+fn absorb(edit basis: List<Row>, take rows: List<Row>, free: Size, held: Size) -> List<Row> {
+  proved require have_shape(basis, free, held) and have_shape(rows, free, held)
+  claim have_shape(basis, free, held) and have_shape(result, free, held)
+
   for edit row in rows {
+    invariant have_shape(rows, free, held)
+
     row.reduce(basis)
     row.drop_dust()
   }
 
   while find_pivot(rows) is some((at, column)) {
+    invariant have_shape(basis, free, held) and have_shape(rows, free, held)
     decreases rows.size
 
     var pivot = rows.swap_remove(at)
-    for edit row in rows { pivot.eliminate(edit row, column) }
+    for edit row in rows {
+      invariant pivot.has_shape(free, held) and have_shape(rows, free, held)
+
+      pivot.eliminate(edit row, column)
+    }
+
     if pivot.goal.abs() < pivot_resolution * pivot.goal_scale { pivot.goal = 0.0 }
 
     // Besides this tier's earlier pivots, this removes what rounding left of the tiers above.
@@ -143,13 +180,19 @@ fn absorb(edit basis: List<Row>, take rows: List<Row>) -> List<Row> {
     basis.push(pivot)
   }
 
-  for edit row in rows { row.goal = without_dust(row.goal, row.goal_scale) }
+  for edit row in rows {
+    invariant have_shape(rows, free, held)
+
+    row.goal = without_dust(row.goal, row.goal_scale)
+  }
 
   rows
 }
 
 // How fast the squared error of rows that can't be met falls as a held variable rises.
 fn force_of_errors(unmet: [Row], column: Int) -> F64 {
+  proved require every row in unmet { 0 <= column < row.held.size }
+
   var force = 0.0, scale = 0.0
   for row in unmet {
     if row.held[column] == 0.0 or row.goal == 0.0 { continue }
@@ -164,6 +207,9 @@ fn force_of_errors(unmet: [Row], column: Int) -> F64 {
 // the least sum of the variables' squares.
 pub fn best_step(tiers: [Tier], point: [F64], is_held: [Bool]) -> Step {
   require point.size == is_held.size
+  proved require every tier in tiers { has_width(tier, point.size) }
+  claim result.change.size == point.size
+  claim every pull in result.pulls { 0 <= pull.variable < point.size }
 
   variables = List.filled_by(point.size, i => i)
   free = variables.filter(i => not is_held[i])
@@ -172,6 +218,9 @@ pub fn best_step(tiers: [Tier], point: [F64], is_held: [Bool]) -> Step {
 
   var basis = List<Row>(), unmet = List<List<Row>>()
   for tier in tiers {
+    invariant have_shape(basis, free.size, held.size)
+    invariant every left in unmet { have_shape(left, free.size, held.size) }
+
     rows = tier.map(equation => {
       scale = largest_magnitude(equation.coefficients)
       Row {
@@ -183,7 +232,7 @@ pub fn best_step(tiers: [Tier], point: [F64], is_held: [Bool]) -> Step {
       }
     })
 
-    unmet.push(absorb(edit basis, rows))
+    unmet.push(absorb(edit basis, rows, free.size, held.size))
   }
 
   // The smallest free values that meet the basis are a sum of its rows. The same sum over the held

@@ -1,15 +1,9 @@
-// Drives an allocator through odd sequences of calls, looking for a panic or a request unsolved.
+// Drives an allocator through odd sequences of calls, looking for a NaN or a request unsolved.
 
 import effort { Actuator, Allocator, Axis, Learning }
 import math
 import random
-import ./rigs { deliver }
-
-// A number of either sign from 10^-decades to 10^decades, but no more than 1e30, or else 0.
-fn wild(edit rng: random.Rng, decades: F64) -> F64 {
-  if rng.chance(0.2) { return 0.0 }
-  (10.0).pow((decades + min(decades, 30.0)) * rng.float() - decades).copysign(rng.normal())
-}
+import ./rigs { deliver, wild }
 
 fn wild_actuators(edit rng: random.Rng, axes: Size, decades: F64) -> List<Actuator> {
   List.filled_by(1 + rng.below(10), _ => Actuator {

@@ -20,6 +20,12 @@ pub fn corners() -> List<Actuator> {
   ]
 }
 
+// A number of either sign from 10^-decades to 10^decades, but no more than 1e30, or else 0.
+pub fn wild(edit rng: random.Rng, decades: F64) -> F64 {
+  if rng.chance(0.2) { return 0.0 }
+  (10.0).pow((decades + min(decades, 30.0)) * rng.float() - decades).copysign(rng.normal())
+}
+
 // Some are one-way, some have no effect on an axis, and none has its neutral at 0.
 pub fn random_actuators(edit rng: random.Rng, axes: Size, count: Size) -> List<Actuator> {
   List.filled_by(count, _ => {
