@@ -10,6 +10,7 @@ must not panic
 
 import ./estimator { Estimator, initial_uncertainty }
 import ./misfit { Misfit }
+import ./priorities
 import ./probing
 import ./rig { Rig, is_in_range, max_strength }
 import ./sharing
@@ -160,6 +161,14 @@ pub fn Allocator.allocate(self, request: [F64]) -> Allocation fails Refusal {
   }
 
   claim if succeeds { identical(result.suspects, @suspects()) }
+
+  // Lower priorities give way first. The prover can't follow a search in floats this far.
+  tested claim if succeeds {
+    every i in 0..@actuators().size {
+      @is_failed(i)
+        or not priorities.could_do_better(@rig, @strengths(), request, result.commands, i)
+    }
+  }
 
   @check_axis_values(request)
   units = List.filled_by(@failed.size, i => @effort_unit(i))

@@ -70,9 +70,19 @@ SetupError is Shown {
 pub fn is_in_range(value: F64) -> Bool { -max_magnitude <= value <= max_magnitude }
 
 pub type Rig { pub readonly axes: List<Axis>, pub readonly actuators: List<Actuator> }
-  claim every actuator in @actuators {
-    actuator.effect.size == @axes.size and actuator.has_valid_limits()
-  }
+  claim is_valid(@axes, @actuators)
+
+pub spec fn is_valid(axes: [Axis], actuators: [Actuator]) -> Bool {
+  (every axis in axes { 0.0 <= axis.noise <= 1e30 and 0.0 < axis.weight <= 1e30 })
+    and every actuator in actuators {
+      actuator.has_valid_limits() and are_axis_values(actuator.effect, axes.size)
+    }
+}
+
+// Says that there's a value for each axis, and that none is too large or NaN.
+pub spec fn are_axis_values(values: [F64], axis_count: Int) -> Bool {
+  values.size == axis_count and every value in values { -1e30 <= value <= 1e30 }
+}
 
 pub fn Rig.new(axes: [Axis], actuators: [Actuator]) -> Rig fails SetupError {
   claim if succeeds {

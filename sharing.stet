@@ -4,6 +4,7 @@
 // own. The solver keeps the sum of the efforts' squares small, so a larger unit draws a larger
 // share of the work, and a unit of 0 draws none.
 
+import ./priorities
 import ./rig { Actuator, Rig }
 import ./solver/scaling { Demand }
 import ./solver/search { Bounds }
@@ -34,29 +35,40 @@ fn command_for(actuator: Actuator, unit: F64, bounds: Bounds, effort: F64) -> F6
   if effort < 0.0 { actuator.low } else { actuator.high }
 }
 
+// Says that the demand asks for the axis's request, of each actuator at its estimated strength.
+spec fn is_for_axis(
+  demand: Demand,
+  at: Int,
+  rig: Rig,
+  request: [F64],
+  strengths: [F64],
+  units: [F64],
+) -> Bool {
+  identical(demand.goal, request[at])
+    and identical(demand.weight, rig.axes[at].weight)
+    and demand.coefficients.size == units.size
+    and every i, coefficient in demand.coefficients {
+      identical(coefficient, rig.actuators[i].effect[at] * strengths[i] * units[i])
+    }
+}
+
 fn tiers_for(rig: Rig, request: [F64], strengths: [F64], units: [F64]) -> List<List<Demand>> {
   require request.size == rig.axes.size
   require strengths.size == rig.actuators.size, units.size == rig.actuators.size
+  spec ranks = priorities.ranks(rig.axes)
 
-  claim every tier in result {
-    every demand in tier { demand.coefficients.size == units.size }
+  claim result.size == ranks.size and every k, tier in result {
+    tier.size == ranks[k].size and every j, demand in tier {
+      is_for_axis(demand, ranks[k][j], rig, request, strengths, units)
+    }
   }
 
-  var priorities = rig.axes.map(axis => axis.priority).sorted().reversed()
-  priorities.dedup()
+  priorities.ranks(rig.axes).map(rank => rank.map(at => {
+    coefficients =
+      List.filled_by(units.size, i => { rig.actuators[i].effect[at] * strengths[i] * units[i] })
 
-  priorities.map(priority => {
-    var tier = List<Demand>()
-    for at, axis in rig.axes {
-      if axis.priority != priority { continue }
-      coefficients =
-        List.filled_by(units.size, i => { rig.actuators[i].effect[at] * strengths[i] * units[i] })
-
-      tier.push(Demand { coefficients, goal: request[at], weight: axis.weight })
-    }
-
-    tier
-  })
+    Demand { coefficients, goal: request[at], weight: rig.axes[at].weight }
+  }))
 }
 
 // Returns a command for each actuator, or none if the solver finds no answer.

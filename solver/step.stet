@@ -161,8 +161,10 @@ fn absorb(edit basis: List<Row>, take rows: List<Row>, free: Size, held: Size) -
     row.drop_dust()
   }
 
+  var decided = List<Row>()
   while find_pivot(rows) is some((at, column)) {
     invariant have_shape(basis, free, held) and have_shape(rows, free, held)
+    invariant have_shape(decided, free, held)
     decreases rows.size
 
     var pivot = rows.swap_remove(at)
@@ -176,10 +178,18 @@ fn absorb(edit basis: List<Row>, take rows: List<Row>, free: Size, held: Size) -
 
     // Besides this tier's earlier pivots, this removes what rounding left of the tiers above.
     pivot.reduce(basis)
-    pivot.normalize()
-    basis.push(pivot)
+
+    // If that was all there was, its direction is noise, and following it would undo those tiers.
+    if largest_magnitude(pivot.free) < resolution * pivot.scale {
+      pivot.drop_dust()
+      decided.push(pivot)
+    } else {
+      pivot.normalize()
+      basis.push(pivot)
+    }
   }
 
+  rows.append(decided)
   for edit row in rows {
     invariant have_shape(rows, free, held)
 

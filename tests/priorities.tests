@@ -2,10 +2,11 @@
 // marks and learned strengths.
 
 import effort { Actuator, Allocator, Axis, Learning }
+import math
 import random
 import ./exact { Puzzle, Wish }
 import ./near { near }
-import ./rigs { axis, deliver, thruster }
+import ./rigs { axis, deliver, thruster, wild }
 
 // Apart from the strengths, its numbers are small and whole. The model needs that, and it makes
 // ties, repeated rows and answers on a limit common.
@@ -188,4 +189,33 @@ test "requests that cancel out leave the actuators exactly at neutral" {
   allocator.reset_strength(0, 0.005537266873308465)
   allocator.reset_strength(1, 0.5)
   expect allocator.allocate([1.0, -1.0, -1.0]).commands == [2.0, -2.0]
+}
+
+// Neutral commands would meet the top axis, so it has to be met, whatever the others ask for.
+fn keeps_the_top_axis(effects: [List<F64>], lower_request: [F64]) -> Bool {
+  axes = [axis(2), axis(1), axis(1), axis(1)]
+  answer =
+    Allocator.new(axes, effects.map(effect => thruster(effect))).allocate([0.0] + lower_request)
+  answer.unmet[0].abs() <= 1e-8 * math.sum_of(effects, effect => effect[0].abs())
+}
+
+test "rounding among lower axes of very different sizes costs the top one nothing" {
+  expect keeps_the_top_axis(
+    [[0.0, 20.0, -800.0, -6e5], [0.001, 0.008, 0.007, 10.0], [-300.0, -600.0, -5000.0, 3e-7]],
+    [0.0, 2e5, 0.0],
+  )
+
+  expect keeps_the_top_axis(
+    [[0.0, 80.0, -8.0, 5e-6], [0.08, 0.0, 0.0, -8.0], [-60.0, -0.0002, 0.0, 0.0]],
+    [-3e-5, 0.0002, 9e-5],
+  )
+
+  var rng = random.new(1)
+  for _ in 0..10_000 {
+    effects = List.filled_by(
+      3 + rng.below(2),
+      _ => List.filled_by(4, at => wild(edit rng, if at == 0 { 3.0 } else { 7.0 })),
+    )
+    expect keeps_the_top_axis(effects, List.filled_by(3, _ => wild(edit rng, 7.0)))
+  }
 }
