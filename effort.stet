@@ -80,6 +80,14 @@ pub fn Allocator.new(
   actuators: [Actuator],
   learning: Learning = Learning {},
 ) -> Allocator fails SetupError {
+  claim succeeds
+    == (rig.is_valid(axes, actuators)
+      and 0.0 <= learning.drift <= 0.2
+      and 0.0 <= learning.suspect_below <= 1.0)
+  claim if succeeds {
+    every strength in result.strengths() { strength == 1.0 }
+  }
+
   claim if succeeds { identical(result.actuators(), actuators) }
   claim if succeeds {
     identical(result.rig.axes, axes) and identical(result.learning, learning)
@@ -115,7 +123,12 @@ pub fn Allocator.is_failed(self, actuator: Int) -> Bool { @failed.get(actuator) 
 
 // Lists the actuators that seem to have failed, in order, apart from those already marked.
 pub fn Allocator.suspects(self) -> List<Suspect> {
-  claim every suspect in result { 0 <= suspect.actuator < @actuators().size }
+  claim every suspect in result {
+    0 <= suspect.actuator < @actuators().size
+      and identical(suspect.strength, @strengths()[suspect.actuator])
+  }
+
+  claim every at in 1..result.size { result[at - 1].actuator < result[at].actuator }
   claim every i, strength in @strengths() {
     result.any(suspect => suspect.actuator == i)
       == (strength < @learning.suspect_below and not @is_failed(i))
@@ -125,6 +138,7 @@ pub fn Allocator.suspects(self) -> List<Suspect> {
   for actuator, strength in @strengths() {
     invariant every suspect in suspects {
       0 <= suspect.actuator < actuator
+        and identical(suspect.strength, @strengths()[suspect.actuator])
         and not @failed[suspect.actuator]
         and @strengths()[suspect.actuator] < @learning.suspect_below
     }
@@ -147,6 +161,7 @@ pub spec fn Allocator.are_within_limits(self, commands: [F64]) -> Bool {
 // those that come equally close, it picks the ones that spread the work most evenly.
 pub fn Allocator.allocate(self, request: [F64]) -> Allocation fails Refusal {
   claim terminates
+  claim rig.are_axis_values(request, @rig.axes.size) == (succeeds or fails :unsolved)
   claim if succeeds { @are_within_limits(result.commands) }
   claim if succeeds {
     every i, actuator in @actuators() {
@@ -158,6 +173,10 @@ pub fn Allocator.allocate(self, request: [F64]) -> Allocation fails Refusal {
     result.unmet.size == request.size
       and result.predicted.size == request.size
       and every at, wanted in request { identical(result.unmet[at], wanted - result.predicted[at]) }
+  }
+
+  claim if succeeds {
+    identical(result.predicted, @rig.predict(result.commands, @strengths()))
   }
 
   claim if succeeds { identical(result.suspects, @suspects()) }
@@ -181,10 +200,13 @@ pub fn Allocator.allocate(self, request: [F64]) -> Allocation fails Refusal {
 // latest ones, or come from `allocate`. Returns the measurements less what was predicted for them.
 pub fn Allocator.observe(edit self, commands: [F64], measured: [F64]) -> List<F64> fails Refusal {
   claim terminates
-  claim succeeds
-    == (@are_within_limits(commands)
-      and measured.size == @rig.axes.size
-      and measured.all(is_in_range))
+  claim succeeds == (@are_within_limits(commands) and rig.are_axis_values(measured, @rig.axes.size))
+  claim if succeeds {
+    result.size == measured.size and every at, value in measured {
+      identical(result[at], value - @rig.predict(commands, (old self).strengths())[at])
+    }
+  }
+
   claim if fails { identical(self, old self) }
   claim if succeeds {
     every i, actuator in @actuators() {
@@ -256,6 +278,7 @@ pub fn Allocator.reset_strength(edit self, actuator: Int, strength: F64 = 1.0) f
 // to be behind a misfit.
 fn Allocator.staleness(self, commands: [F64], is_used: [Bool]) -> List<F64> {
   require commands.size == @rig.actuators.size, is_used.size == commands.size
+  claim result.size == commands.size and every i, used in is_used { used or result[i] == 0.0 }
 
   rate = (@learning.drift / initial_uncertainty).powi(2)
   List.filled_by(commands.size, i => {
@@ -269,6 +292,9 @@ fn Allocator.effort_unit(self, actuator: Int) -> F64 {
   require 0 <= actuator < @failed.size
   claim result >= 0.0
 
+  // An actuator that isn't marked stays in use, however weak it looks.
+  claim if not @failed[actuator] and @rig.actuators[actuator].travel() >= 1e-30 { result > 0.0 }
+
   if @failed[actuator] { return 0.0 }
   travel = @rig.actuators[actuator].travel()
   if not @learning.probing { return travel }
@@ -281,7 +307,7 @@ fn Allocator.check_actuator(self, actuator: Int) fails Refusal {
 }
 
 fn Allocator.check_axis_values(self, values: [F64]) fails Refusal {
-  claim if succeeds { values.size == @rig.axes.size }
+  claim succeeds == rig.are_axis_values(values, @rig.axes.size)
 
   if values.size != @rig.axes.size { fail :wrong_axis_count }
   if values.find_where(value => not is_in_range(value)) is some(at) { fail :bad_value(at) }

@@ -25,7 +25,7 @@ pub type Estimator { pub readonly strengths: List<F64>, covariance: List<List<F6
   claim every row in @covariance { row.size == @strengths.size }
 
 pub fn Estimator.new(count: Size) -> Estimator {
-  claim result.strengths.size == count
+  claim result.strengths.size == count and every strength in result.strengths { strength == 1.0 }
 
   Estimator {
     strengths: List.filled(count, 1.0),

@@ -29,7 +29,15 @@ pub data Actuator { effect: List<F64>, low: F64, high: F64, neutral: F64 = 0.0 }
 pub spec fn Actuator.has_valid_limits(self) -> Bool { -1e30 <= @low <= @neutral <= @high <= 1e30 }
 
 // The farthest that a command can be from neutral.
-pub fn Actuator.travel(self) -> F64 { max(@high - @neutral, @neutral - @low) }
+pub fn Actuator.travel(self) -> F64 {
+  claim if @has_valid_limits() {
+    (result == @high - @neutral or result == @neutral - @low)
+      and result >= @high - @neutral
+      and result >= @neutral - @low
+  }
+
+  max(@high - @neutral, @neutral - @low)
+}
 
 pub data Learning {
   // How far a strength is taken to change in one observation at full effort, while the measurements
@@ -85,6 +93,7 @@ pub spec fn are_axis_values(values: [F64], axis_count: Int) -> Bool {
 }
 
 pub fn Rig.new(axes: [Axis], actuators: [Actuator]) -> Rig fails SetupError {
+  claim succeeds == is_valid(axes, actuators)
   claim if succeeds {
     identical(result.axes, axes) and identical(result.actuators, actuators)
   }
@@ -107,6 +116,9 @@ pub fn Rig.new(axes: [Axis], actuators: [Actuator]) -> Rig fails SetupError {
 // Returns what each actuator would deliver on an axis at full strength.
 pub fn Rig.contributions(self, axis: Int, commands: [F64]) -> List<F64> {
   require 0 <= axis < @axes.size, commands.size == @actuators.size
+  claim result.size == commands.size and every i, actuator in @actuators {
+    identical(result[i], actuator.effect[axis] * (commands[i] - actuator.neutral))
+  }
 
   List.filled_by(commands.size, i => {
     @actuators[i].effect[axis] * (commands[i] - @actuators[i].neutral)
@@ -117,6 +129,9 @@ pub fn Rig.contributions(self, axis: Int, commands: [F64]) -> List<F64> {
 pub fn Rig.predict(self, commands: [F64], strengths: [F64]) -> List<F64> {
   require commands.size == @actuators.size, strengths.size == @actuators.size
   claim result.size == @axes.size
+  claim every axis, value in result {
+    identical(value, math.dot(@contributions(axis, commands), strengths))
+  }
 
   List.filled_by(@axes.size, axis => math.dot(@contributions(axis, commands), strengths))
 }
