@@ -26,3 +26,7 @@ test "a bad actuator is refused by its position" {
 test "neutral has to be within the limits, since a failed actuator must keep to both" {
   expect Rig.new([flow], [Actuator { ..fan, low: 0.2 }]) fails :bad_limits(0)
 }
+
+test "the defaults for learning stay as they are" {
+  expect Learning {} == Learning { drift: 0.05, suspect_below: 0.5, probing: true }
+}

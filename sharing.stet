@@ -65,7 +65,7 @@ fn tiers_for(rig: Rig, request: [F64], strengths: [F64], units: [F64]) -> List<L
 
   priorities.ranks(rig.axes).map(rank => rank.map(at => {
     coefficients =
-      List.filled_by(units.size, i => { rig.actuators[i].effect[at] * strengths[i] * units[i] })
+      List.filled_by(units.size, i => rig.actuators[i].effect[at] * strengths[i] * units[i])
 
     Demand { coefficients, goal: request[at], weight: rig.axes[at].weight }
   }))

@@ -67,7 +67,8 @@ test "an axis with next to no authority doesn't stop the others, or itself" {
 }
 
 test "a request that's hopelessly out of reach still pulls in proportion" {
-  allocator = Allocator.new([axis(1), axis(1)], [thruster([1e-200, 1e-200])])
+  tiny = each(1e-200, 1e-300)
+  allocator = Allocator.new([axis(1), axis(1)], [thruster([tiny, tiny])])
   expect allocator.allocate([1.0, 0.0]).commands == [1.0]
   expect allocator.allocate([1.0, -1.1]).commands == [-1.0]
   expect allocator.allocate([1e30, -1e29]).commands == [1.0]

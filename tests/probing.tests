@@ -36,3 +36,30 @@ test "probing costs the request nothing" {
     expect allocator.allocate([0.0]).commands == [0.0, 0.0, 0.0, 0.0]
   }
 }
+
+// Returns how far the first command moves over 100 cycles, while nothing is learned.
+fn sway(edit allocator: Allocator) -> F64 {
+  var commands = List<F64>()
+  for _ in 0..100 {
+    commands.push(allocator.allocate([5.0]).commands[0])
+    _ = allocator.observe([0.0, 0.0], [0.0])
+  }
+
+  commands.sort()
+  commands[99] - commands[0]
+}
+
+test "commands hold still while no actuator looks weak" {
+  var allocator = Allocator.new([axis(1)], fans(2))
+  allocator.reset_strength(0, each(1.0, 1.5))
+  expect sway(edit allocator) == 0.0
+}
+
+test "commands calm down once a weak actuator's strength is known" {
+  var allocator = Allocator.new([axis(1)], fans(2))
+  allocator.reset_strength(0, 0.5)
+  expect sway(edit allocator) > 0.1
+
+  for _ in 0..100 { _ = allocator.observe([1.0, 0.0], [5.0]) }
+  expect sway(edit allocator) < 0.002
+}
