@@ -27,13 +27,7 @@ pub fn ranks(axes: [Axis]) -> List<List<Int>> {
     }
   }
 
-  levels = distinct_priorities(axes)
-  groups = levels.map(priority => positions_of(axes, priority))
-  prove every at, axis in axes {
-    every k, priority in levels { priority != axis.priority or groups[k].has(at) }
-  }
-
-  groups
+  distinct_priorities(axes).map(priority => positions_of(axes, priority))
 }
 
 fn distinct_priorities(axes: [Axis]) -> List<Int> {

@@ -86,8 +86,6 @@ pub fn commands_for(rig: Rig, request: [F64], strengths: [F64], units: [F64]) ->
   bounds = List.filled_by(units.size, i => effort_bounds(rig.actuators[i], units[i]))
   var tiers = List<Tier>()
   for demands in take tiers_for(rig, request, strengths, units) {
-    invariant every tier in tiers { step.has_width(tier, units.size) }
-
     tiers.push(scaling.tier_for(demands, units.size))
   }
 

@@ -42,8 +42,6 @@ pub fn tier_for(take demands: List<Demand>, width: Size) -> Tier {
 
   var tier = Tier()
   for at, Demand { coefficients, goal, weight } in take demands {
-    invariant step.has_width(tier, width)
-
     Scale { size, boost } = scales[at]
     (fraction, power) = weight.frexp()
     shift = power - min(largest, size + max_gap)

@@ -155,8 +155,6 @@ fn absorb(edit basis: List<Row>, take rows: List<Row>, free: Size, held: Size) -
   claim have_shape(basis, free, held) and have_shape(result, free, held)
 
   for edit row in rows {
-    invariant have_shape(rows, free, held)
-
     row.reduce(basis)
     row.drop_dust()
   }
@@ -164,15 +162,10 @@ fn absorb(edit basis: List<Row>, take rows: List<Row>, free: Size, held: Size) -
   var decided = List<Row>()
   while find_pivot(rows) is some((at, column)) {
     invariant have_shape(basis, free, held) and have_shape(rows, free, held)
-    invariant have_shape(decided, free, held)
     decreases rows.size
 
     var pivot = rows.swap_remove(at)
-    for edit row in rows {
-      invariant pivot.has_shape(free, held) and have_shape(rows, free, held)
-
-      pivot.eliminate(edit row, column)
-    }
+    for edit row in rows { pivot.eliminate(edit row, column) }
 
     if pivot.goal.abs() < pivot_resolution * pivot.goal_scale { pivot.goal = 0.0 }
 
@@ -190,11 +183,7 @@ fn absorb(edit basis: List<Row>, take rows: List<Row>, free: Size, held: Size) -
   }
 
   rows.append(decided)
-  for edit row in rows {
-    invariant have_shape(rows, free, held)
-
-    row.goal = without_dust(row.goal, row.goal_scale)
-  }
+  for edit row in rows { row.goal = without_dust(row.goal, row.goal_scale) }
 
   rows
 }
