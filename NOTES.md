@@ -4,6 +4,7 @@
 - **Who marks an actuator as failed?** The caller does. The package only lists suspects, since a bad sensor can make a good actuator look dead.
 - **Can two axes have the same priority?** Yes. They share a shortfall by weighted least squares.
 - **What counts as unused?** An actuator whose command is exactly its neutral value, or that is marked as failed.
+- **Should a rig be refused if the influences on one axis are more than about 1e8 apart?** It's accepted, since a stray effect such as cos(90°) is common and usually harmless. But on such a rig, rounding can break rule 3. README.md says how often.
 
 ## Rules that must always hold
 1. No actuator is ever told to go past its limits.
@@ -13,12 +14,15 @@
 5. An actuator's strength estimate never changes while it sits unused, unless I set it myself.
 6. An actuator that weakens is found out, and its share moves to the rest.
 7. A call that is refused changes nothing.
+8. No call panics.
 
 ## Other rules
 - Among commands that come equally close to a request, the ones chosen have the least sum of squared efforts, apart from probing. An effort is a command's distance from neutral, as a fraction of the actuator's longer travel. So a weaker actuator is worked less.
 - A suspect stays in use until it's marked, and is driven to its limit if the others can't meet a request.
 - A neutral value has to be within its actuator's limits, or rules 1 and 2 would conflict.
 - Effects, limits, requests and measurements have to be from -1e30 to 1e30, so that their products fit in a float.
-- An influence on an axis that's under 1e-11 of the strongest actuator's is taken for rounding error.
+- No effect or weight is too small to be accepted, but an influence under about 1e-308 loses digits, as any float does.
+- Axes of equal priority share one sum of squares, so one whose weighted range is far smaller than another's is served less precisely. One that's under about 1e-90 of the largest is weighted as if it were that size.
+- Nothing is learned from an axis while its noise, and what each actuator delivers on it, are all under about 1e-154.
 - `observe` refuses a command that's outside its actuator's limits.
 - `mark_working` keeps an actuator's estimate, and `reset_strength` keeps its mark.

@@ -60,16 +60,28 @@ A bad description fails with a `SetupError`, and any other bad call with a `Refu
 On one core, bench/main.stet takes about 10 µs for a cycle of 6 axes and 8 actuators at their limits, 6 ms for 20 and 100, and 0.4 s for 50 and 500. A request that's easy to meet is 3 to 50 times quicker.
 
 ## What's proved
+- No call panics, short of running out of memory, and `allocate` and `observe` always end.
 - Every command is within its actuator's limits, and so is never NaN.
 - An actuator that's marked as failed gets exactly its neutral value, and only `mark_failed` and `mark_working` change a mark.
 - `observe` never changes the estimate of an actuator that's at neutral or marked as failed. The only other call that changes an estimate is `reset_strength`, for the actuator that it names.
-- Every estimate is from 0.001 to 2.
-- `unmet` is the request less `predicted`.
-- The suspects are exactly the unmarked actuators whose estimates are below `suspect_below`.
-- A call that's refused changes nothing, and only `allocate` could refuse valid arguments once an allocator is set up.
+- Every estimate starts at 1, and is always from 0.001 to 2.
+- `predicted` follows the formula above at the estimated strengths, and `unmet` is the request less `predicted`. `observe` returns the measurements less the same prediction, made before it learns.
+- The suspects are exactly the unmarked actuators whose estimates are below `suspect_below`, in order and with those estimates.
+- `Allocator.new` accepts exactly the descriptions whose sizes match and whose numbers are in range. Every other call refuses all invalid arguments and accepts all valid ones, except that `allocate` could fail with `:unsolved`. A call that's refused changes nothing.
+- The problem that's made from a request has each axis once, ranked by priority, with its own request and weight and the estimated strengths. The proof stops there: rescaling that problem and solving it are only tested.
 
 ## What's only tested
-- That a request is met if it can be, that lower priorities give way first, and that the work is spread evenly. The solver is compared with a model in exact arithmetic on small rigs, and checked for consistency on large ones.
-- That `predicted` follows the formula above, and that `Allocator.new` accepts and refuses the right descriptions.
-- That estimates find the true strengths, and ride out noise, glitches and long steady spells. These tests use simulated machines, and no real hardware.
-- That no call panics, and that `allocate` answers a valid request. It fails with `:unsolved` if its arithmetic overflows, as with an effect of 1e-200, or if its search runs out of steps, which no test has seen.
+- That a request is met if it can be, that lower priorities give way first, and that the work is spread evenly.
+  - `allocate` is compared with a model in exact arithmetic, on small rigs with weights, neutrals, uneven limits, marks and learned strengths, in units from 1e-286 to 1e24. Large rigs are only checked for consistency.
+  - A `tested claim` on `allocate` says that no actuator, moved alone, could do noticeably more for the highest axes that it affects. It's tried on many of the calls that the tests make, and never in your program.
+- That `allocate` never fails with `:unsolved`, which it would if its arithmetic overflowed or its search ran out of steps. It's tried on numbers of every allowed size.
+- That estimates find the true strengths, and ride out noise, glitches and long steady spells. `observe` is compared with a plain Kalman filter, and run on simulated machines, but on no real hardware.
+- Which error a bad call gets, and that `uncertainty` is from 0 to 0.2.
+
+## What's checked at run time
+Neither of these has been seen to happen. An update that came out as NaN would leave the estimate as it was, and probing would leave an actuator alone if it was about to sway its share by more than half.
+
+## Where precision runs out
+An actuator's influence on an axis is its effect times its strength and its longer travel. One that's under 1e-11 of the strongest on that axis is taken for rounding error, and any other counts in full, however much it costs a lower axis. So **write 0 for an effect that should be 0.**
+
+With influences on an axis up to 1e8 apart, the tests find a possible request met to 1e-7 of the axis's range. Further apart, it can be missed. Among random rigs with influences up to 1e16 apart, about 1 in 5,000 missed a possible request by more than 1e-4 of an axis's range, and a few by much more. `unmet` still shows the miss.

@@ -28,7 +28,7 @@ pub type Refusal =
   | bad_command(Int)
   | no_such_actuator(Int)
   | bad_strength
-  // The solver's arithmetic overflowed, as an effect of 1e-200 can make it, or it ran out of steps.
+  // The solver's arithmetic overflowed, or it ran out of steps. No input is known to do either.
   | unsolved
 
 Refusal is Shown {

@@ -2,7 +2,8 @@
 
 import math
 
-// The solver multiplies up to six of the caller's numbers together, and a float ends near 1e308.
+// The estimator multiplies up to four of the caller's numbers together, and a float ends near
+// 1e308.
 pub const max_magnitude = 1e30
 
 // An estimate never quite reaches 0. If it did, the actuator would never be used again, and so
