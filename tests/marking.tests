@@ -1,4 +1,5 @@
 import effort { Actuator, Allocator }
+import math
 import ./near { near }
 import ./rigs { axis, corners, fans, thruster }
 
@@ -26,6 +27,13 @@ test "as actuators fail, the highest axis is the last to go" {
   expect near(allocator.allocate(request).unmet, [14.0, 4.0, 0.0])
   allocator.mark_failed(3)
   expect allocator.allocate(request).unmet == request
+}
+
+test "an effect that is only rounding error still counts for nothing once the real one has failed" {
+  sideways = thruster([(math.pi / 2.0).cos(), 1.0])
+  var allocator = Allocator.new([axis(2), axis(1)], [thruster([1.0, 0.0]), sideways])
+  allocator.mark_failed(0)
+  expect near(allocator.allocate([each(0.0, 0.2), -0.5]).commands, [0.0, -0.5])
 }
 
 test "an actuator that doesn't exist can't be marked" {
