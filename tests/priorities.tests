@@ -119,6 +119,27 @@ test "while it learns and probes, each axis gets what exact arithmetic gives it"
   }
 }
 
+test "rounding error in place of an effect of 0 changes no command" (seed: u32) {
+  set_time_limit(120s)
+  var rng = random.new(seed)
+  for _ in 0..10 {
+    case = random_case(edit rng)
+    var dusty = copy case
+    for at in 0..case.axes.size {
+      // It takes a real effect on the axis to show that another is rounding error.
+      if case.actuators.all(one => one.effect[at] == 0.0 or one.low == one.high) { continue }
+      for edit one in dusty.actuators {
+        if one.effect[at] == 0.0 {
+          one.effect[at] = (10.0).powi(-13 - rng.below(5)) * rng.normal()
+        }
+      }
+    }
+
+    answer = dusty.allocator(Learning { probing: false }).allocate(case.request)
+    expect near(answer.commands, case.best_commands(), 1e-7)
+  }
+}
+
 // Returns 2^k for k from -bits to 80, which keeps a case's numbers under 1e30.
 fn random_scale(edit rng: random.Rng, bits: Int) -> F64 { (1.0).ldexp(80 - rng.below(bits + 81)) }
 
