@@ -8,7 +8,7 @@ import ./priorities
 import ./rig { Actuator, Rig }
 import ./solver/scaling { Demand }
 import ./solver/search { Bounds }
-import ./solver/step { Tier }
+import ./solver/step { Tier, resolution }
 
 fn effort_bounds(actuator: Actuator, unit: F64) -> Bounds {
   proved require actuator.has_valid_limits() and unit >= 0.0
@@ -35,6 +35,30 @@ fn command_for(actuator: Actuator, unit: F64, bounds: Bounds, effort: F64) -> F6
   if effort < 0.0 { actuator.low } else { actuator.high }
 }
 
+// Says that an actuator's effect on an axis is only rounding error beside another's, as cos(90°)
+// is. One that's made up for by a long travel isn't, and nor is one that's only outdone by a long
+// travel.
+fn is_stray(actuator: Actuator, other: Actuator, at: Int) -> Bool {
+  require 0 <= at < actuator.effect.size, at < other.effect.size
+
+  (effect, cutoff) = (actuator.effect[at].abs(), resolution * other.effect[at].abs())
+  effect < cutoff and effect * actuator.travel() < cutoff * other.travel()
+}
+
+// Returns each actuator's effect on an axis, with 0 for any that's stray. The solver can't be left
+// to find those, since it doesn't see an actuator that's marked, and sees little of one that's
+// weak.
+fn real_effects(rig: Rig, at: Int) -> List<F64> {
+  require 0 <= at < rig.axes.size
+  claim result.size == rig.actuators.size and every i, actuator in rig.actuators {
+    identical(result[i], actuator.effect[at])
+      or (result[i] == 0.0 and any other in rig.actuators { is_stray(actuator, other, at) })
+  }
+
+  strongest = rig.actuators.max_by(one => one.effect[at].abs() * one.travel()) else return []
+  rig.actuators.map(one => if is_stray(one, strongest, at) { 0.0 } else { one.effect[at] })
+}
+
 // Says that the demand asks for the axis's request, of each actuator at its estimated strength.
 spec fn is_for_axis(
   demand: Demand,
@@ -48,7 +72,7 @@ spec fn is_for_axis(
     and identical(demand.weight, rig.axes[at].weight)
     and demand.coefficients.size == units.size
     and every i, coefficient in demand.coefficients {
-      identical(coefficient, rig.actuators[i].effect[at] * strengths[i] * units[i])
+      identical(coefficient, real_effects(rig, at)[i] * strengths[i] * units[i])
     }
 }
 
@@ -64,9 +88,8 @@ fn tiers_for(rig: Rig, request: [F64], strengths: [F64], units: [F64]) -> List<L
   }
 
   priorities.ranks(rig.axes).map(rank => rank.map(at => {
-    coefficients =
-      List.filled_by(units.size, i => rig.actuators[i].effect[at] * strengths[i] * units[i])
-
+    effects = real_effects(rig, at)
+    coefficients = List.filled_by(units.size, i => effects[i] * strengths[i] * units[i])
     Demand { coefficients, goal: request[at], weight: rig.axes[at].weight }
   }))
 }

@@ -36,6 +36,14 @@ test "an effect that is only rounding error still counts for nothing once the re
   expect near(allocator.allocate([each(0.0, 0.2), -0.5]).commands, [0.0, -0.5])
 }
 
+test "an actuator takes over from a marked one, however different their commands' units" {
+  long = Actuator { effect: [1.0], low: -1e15, high: 1e15 }
+  strong = Actuator { effect: [1e15], low: -1e-15, high: 1e-15 }
+  var allocator = Allocator.new([axis(1)], [each(long, strong), thruster([0.5])])
+  allocator.mark_failed(0)
+  expect near(allocator.allocate([0.25]).commands, [0.0, 0.5])
+}
+
 test "an actuator that doesn't exist can't be marked" {
   var allocator = Allocator.new([axis(1)], fans(2))
   expect allocator.mark_failed(2) fails :no_such_actuator(2)
