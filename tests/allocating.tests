@@ -43,6 +43,18 @@ test "a faint effect on higher axes doesn't pin an actuator that a lower axis ne
   expect near(allocator.allocate([0.5 + 0.001e-9, 0.5, 0.001]).commands, [0.5, 0.001], 1e-6)
 }
 
+test "a request that can be met is met, when cos(90°) was worked out in single precision" {
+  actuators = [
+    thruster([4e-8, 0.0, 0.3, 0.7]),
+    thruster([0.3, 0.3, 0.0, 0.7]),
+    thruster([0.0, 0.0, 4e-8, 0.7]),
+  ]
+
+  request = deliver(actuators, [1.0, 1.0, 1.0], [0.0, 0.5, -1.0])
+  answer = Allocator.new([axis(4), axis(3), axis(2), axis(1)], actuators).allocate(request)
+  expect near(answer.commands, [0.0, 0.5, -1.0])
+}
+
 test "the unit of a command doesn't change an actuator's share" {
   pulses = Actuator { effect: [0.025], low: 1100.0, high: 1900.0, neutral: 1500.0 }
   allocator = Allocator.new([axis(1)], [thruster([10.0]), pulses])
