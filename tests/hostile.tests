@@ -3,7 +3,7 @@
 import effort { Actuator, Allocator, Axis, Learning }
 import math
 import random
-import ./rigs { deliver, wild }
+import ./rigs { deliver, thruster, wild }
 
 fn wild_actuators(edit rng: random.Rng, axes: Size, decades: F64) -> List<Actuator> {
   List.filled_by(1 + rng.below(10), _ => Actuator {
@@ -61,6 +61,40 @@ test "what can be delivered is, when influences on an axis are up to 1e8 apart" 
     for at, unmet in Allocator.new(axes, actuators).allocate(request).unmet {
       reach = math.sum_of(actuators, one => one.effect[at].abs() * (one.high - one.low))
       expect unmet.abs() <= 1e-7 * reach
+    }
+  }
+}
+
+// About half of the effects are faint, so the axes hang together by chains of them.
+fn faint_actuators(edit rng: random.Rng, axes: Size) -> List<Actuator> {
+  faint = (10.0).powi(-3 - rng.below(9))
+  List.filled_by(1 + rng.below(8), _ => thruster(List.filled_by(axes, _ => {
+    [0.0, faint, faint, 1.0, rng.float()][rng.below(5)].copysign(rng.normal())
+  })))
+}
+
+test "the highest axes get whatever can be delivered of them, however uneven the rig" (seed: u32) {
+  set_time_limit(120s)
+  var rng = random.new(seed)
+  for _ in 0..200 {
+    axes = List.filled_by(1 + rng.below(6), _ => Axis { priority: rng.below(4), noise: 0.1 })
+    actuators = if rng.chance(0.5) {
+      faint_actuators(edit rng, axes.size)
+    } else {
+      wild_actuators(edit rng, axes.size, 14.0 * rng.float())
+    }
+
+    // The axes below `lowest` ask for anything at all.
+    lowest = rng.below(3)
+    commands = actuators.map(one => [one.low, one.high, 0.0, one.high / 2.0][rng.below(4)])
+    var request = deliver(actuators, actuators.map(_ => 1.0), commands)
+    for at, one in axes {
+      if one.priority < lowest { request[at] = wild(edit rng, 4.0) }
+    }
+
+    for at, unmet in Allocator.new(axes, actuators).allocate(request).unmet {
+      reach = math.sum_of(actuators, one => one.effect[at].abs() * (one.high - one.low))
+      if axes[at].priority >= lowest { expect unmet.abs() <= 1e-8 * reach }
     }
   }
 }
