@@ -6,6 +6,7 @@
 
 import ./priorities
 import ./rig { Actuator, Rig }
+import ./solver/merging
 import ./solver/scaling { Demand }
 import ./solver/search { Bounds }
 import ./solver/step { Tier, resolution }
@@ -112,6 +113,6 @@ pub fn commands_for(rig: Rig, request: [F64], strengths: [F64], units: [F64]) ->
     tiers.push(scaling.tier_for(demands, units.size))
   }
 
-  efforts = try search.solve(tiers, bounds)
+  efforts = try merging.solve(tiers, bounds)
   List.filled_by(units.size, i => command_for(rig.actuators[i], units[i], bounds[i], efforts[i]))
 }

@@ -23,6 +23,12 @@ test "no request on a lower axis is large enough to cost a higher one anything" 
   expect near(allocator.allocate([each(1e3, 1e15, 1e30), 0.0, 10.0]).predicted, [20.0, 0.0, 10.0])
 }
 
+test "a small request is no reason to share a shortfall between priorities" {
+  wanted = each(1e-6, 1e-8, 1e-9, 1e-10, 1e-15)
+  allocator = Allocator.new([axis(2), axis(1)], [thruster([1.0, 1.0])])
+  expect near(allocator.allocate([wanted, -wanted]).commands, [wanted], wanted / 1e6)
+}
+
 test "axes of equal priority share a shortfall by weight" {
   both = [thruster([1.0, 1.0])]
   expect near(Allocator.new([axis(1), axis(1)], both).allocate([1.0, 0.0]).commands, [0.5])
