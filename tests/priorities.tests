@@ -240,3 +240,34 @@ test "rounding among lower axes of very different sizes costs the top one nothin
     expect keeps_the_top_axis(effects, List.filled_by(3, _ => wild(edit rng, 7.0)))
   }
 }
+
+// The first two axes come first, and any other is below them.
+fn commands_for(actuators: [Actuator], request: [F64]) -> List<F64> {
+  axes = List.filled_by(request.size, at => axis(Int(at < 2)))
+  Allocator.new(axes, actuators).allocate(request).commands
+}
+
+fn fan(effect: [F64]) -> Actuator { Actuator { effect, low: 0.0, high: 1.0 } }
+
+test "effects at the edge of rounding error don't let a lower axis take an actuator" {
+  actuators = [
+    thruster([-1.0, -2e-11, 0.3]),
+    thruster([-2e-11, -2e-11, 0.0]),
+    thruster([0.0, -1.0, 2e-11]),
+    thruster([1.0, 0.6, 0.0]),
+  ]
+
+  commands = commands_for(actuators, [1.0, 1.5, -10_000.0])
+  expect near(deliver(actuators, [1.0, 1.0, 1.0, 1.0], commands)[..2], [1.0, 1.5])
+}
+
+test "actuators at the edge of rounding error don't keep a useful one idle" {
+  actuators = [fan([-0.7, -1.0]), fan([0.0, -1e-11]), fan([-1e-11, -1e-11]), fan([0.0, -1e-11])]
+  expect commands_for(actuators, [2.0, -2.0])[0].is_near(0.6 / 1.49, 1e-9)
+}
+
+test "actuators at the edge of rounding error don't hide what two axes would gain together" {
+  useful = [fan([0.0, 0.9]), fan([-1.0, 0.6]), fan([1.0, 1e-11])]
+  faint = [fan([1e-11, -1e-11]), fan([0.0, 1e-11]), fan([-1e-11, 0.0]), fan([1e-11, 0.0])]
+  expect commands_for(useful[..] + faint, [-0.5, -0.5])[1].is_near(0.2 / 1.36, 1e-9)
+}
