@@ -271,3 +271,24 @@ test "actuators at the edge of rounding error don't hide what two axes would gai
   faint = [fan([1e-11, -1e-11]), fan([0.0, 1e-11]), fan([-1e-11, 0.0]), fan([1e-11, 0.0])]
   expect commands_for(useful[..] + faint, [-0.5, -0.5])[1].is_near(0.2 / 1.36, 1e-9)
 }
+
+test "the top axes come as close as they would alone, with effects around the cutoff" (seed: u32) {
+  set_time_limit(120s)
+  var rng = random.new(seed)
+  for _ in 0..200 {
+    (count, low) = (3 + rng.below(3), F64(-rng.below(2)))
+    actuators = List.filled_by(3 + rng.below(8), _ => {
+      effect = List.filled_by(count, _ => {
+        [0.0, 1e-11, 2e-11 * rng.float(), 1.0, rng.float()][rng.below(5)].copysign(rng.normal())
+      })
+
+      Actuator { effect, low, high: 1.0 }
+    })
+
+    request = List.filled_by(count, at => if at < 2 { rng.normal() } else { wild(edit rng, 4.0) })
+    trimmed = actuators.map(one => Actuator { ..one, effect: one.effect[..2] })
+    sound = actuators.map(_ => 1.0)
+    alone = deliver(trimmed, sound, commands_for(trimmed, request[..2]))
+    expect near(deliver(trimmed, sound, commands_for(actuators, request)), alone, 1e-7)
+  }
+}
