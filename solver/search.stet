@@ -4,7 +4,7 @@
 // variables that are free, holds any that meets a bound on the way, and on arriving releases one
 // that is pulled away from its bound. When none is, the point is the best one.
 
-import ./step { Pull, Tier }
+import ./step { Pull, Step, Tier }
 
 pub data Bounds { low: F64, high: F64 } where low <= 0.0 <= high
 
@@ -42,6 +42,26 @@ fn is_inward(pull: Pull, places: [Place]) -> Bool {
   places[pull.variable] == if pull.force > 0.0 { Place.at_low } else { Place.at_high }
 }
 
+fn goes_against(next: Step, pull: Pull) -> Bool {
+  require 0 <= pull.variable < next.change.size
+
+  next.change[pull.variable] * pull.force < 0.0
+}
+
+// In exact arithmetic, a variable that was just released moves the way that it was pulled. But the
+// best step may seize on coefficients that were too faint to count a moment ago, and send it back
+// to its bound, so that its tier would go without. This returns a step that asks for less. It
+// leaves out the lower tiers, or failing that, the other variables.
+fn detour(tiers: [Tier], point: [F64], is_held: [Bool], pull: Pull) -> Step {
+  require is_held.size == point.size, 0 <= pull.variable < point.size
+  proved require every tier in tiers { step.has_width(tier, point.size) }
+  claim result.change.size == point.size
+
+  higher = step.best_step(tiers[..min(pull.tier + 1, tiers.size)], point, is_held)
+  if not goes_against(higher, pull) { return higher }
+  step.best_step(tiers, point, List.filled_by(point.size, i => i != pull.variable))
+}
+
 // Puts a value that only rounding keeps from a bound, or from 0, exactly there.
 fn Bounds.snap(self, value: F64, slack: F64) -> F64 {
   if value.abs() <= slack { return 0.0 }
@@ -63,11 +83,17 @@ pub fn solve(tiers: [Tier], bounds: [Bounds]) -> List<F64>? {
   // the same places.
   var tried = Set<(List<Place>, Int)>()
   var last_stop = List<F64>()
+  var released: Pull? = none
 
   // A search typically takes about a step for each variable.
   max_steps = bounds.size.saturating_mul(10 * bounds.size).saturating_add(100)
   for _ in 0..max_steps {
-    next = step.best_step(tiers, point, places.map(place => place != :free))
+    is_held = places.map(place => place != :free)
+    var next = step.best_step(tiers, point, is_held), is_detour = false
+    if released.take() is some(pull) and goes_against(next, pull) {
+      (next, is_detour) = (detour(tiers, point, is_held, pull), true)
+    }
+
     if not next.change.all(amount => amount.is_finite()) { return none }
 
     blocker = first_blocker(point, next.change, bounds)
@@ -80,6 +106,8 @@ pub fn solve(tiers: [Tier], bounds: [Bounds]) -> List<F64>? {
       continue
     }
 
+    // A detour doesn't end at the best point, so its pulls mean nothing.
+    if is_detour { continue }
     pulls = next.pulls.filter(pull => is_inward(pull, places))
 
     // The strongest pull of the highest tier is usually the quickest way on. If the last release
@@ -96,6 +124,7 @@ pub fn solve(tiers: [Tier], bounds: [Bounds]) -> List<F64>? {
     if release is some(pull) {
       _ = tried.add((copy places, pull.variable))
       places[pull.variable] = :free
+      released = pull
     } else {
       slack = step.resolution * step.largest_magnitude(point)
       return List.filled_by(bounds.size, i => bounds[i].snap(point[i], slack))

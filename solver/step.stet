@@ -35,7 +35,7 @@ pub spec fn has_width(tier: [Equation], count: Int) -> Bool {
 
 // Says that moving a held variable in the direction of `force` helps `tier`, and costs the tiers
 // above nothing. The sum of the variables' squares counts as one more tier, after the last.
-pub data Pull { variable: Int, tier: Int, force: F64 }
+pub data Pull { variable: Int, tier: Size, force: F64 }
 
 pub data Step {
   // What to add to each variable to reach the best point. It's 0 for those that are held.
@@ -170,15 +170,16 @@ fn absorb(edit basis: List<Row>, take rows: List<Row>, free: Size, held: Size) -
     if pivot.goal.abs() < pivot_resolution * pivot.goal_scale { pivot.goal = 0.0 }
 
     // Besides this tier's earlier pivots, this removes what rounding left of the tiers above.
-    pivot.reduce(basis)
+    var direction = copy pivot
+    direction.reduce(basis)
 
     // If that was all there was, its direction is noise, and following it would undo those tiers.
-    if largest_magnitude(pivot.free) < resolution * pivot.scale {
-      pivot.drop_dust()
+    // It then stays as it was, since subtracting its peers would change the tier's squared error.
+    if largest_magnitude(direction.free) < resolution * direction.scale {
       decided.push(pivot)
     } else {
-      pivot.normalize()
-      basis.push(pivot)
+      direction.normalize()
+      basis.push(direction)
     }
   }
 
