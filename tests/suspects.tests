@@ -15,6 +15,19 @@ test "a dead thruster is suspected soon, until it's marked as failed" {
   expect allocator.suspects().is_empty()
 }
 
+test "a dead fan is suspected even if it's only run now and then" {
+  var allocator = Allocator.new([axis(1)], fans(1)), plant = healthy(1, 1)
+  for strength in [1.0, 0.0] {
+    plant.strengths[0] = strength
+    for _ in 0..50 {
+      plant.hold(edit allocator, [8.0], 1)
+      plant.hold(edit allocator, [0.0], 19)
+    }
+  }
+
+  expect allocator.suspects().size == 1
+}
+
 test "noise alone makes no suspects" {
   noise = each(0.0, 0.1, 1.0, 5.0)
   var allocator = Allocator.new([axis(1, noise), axis(2, noise), axis(3, noise)], corners())
