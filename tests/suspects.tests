@@ -1,7 +1,7 @@
 import effort { Allocator, Learning, Suspect }
 import random
 import ./near { near }
-import ./rigs { axis, corners, deliver, fans, healthy, random_actuators, vehicle }
+import ./rigs { axis, corners, deliver, fans, healthy, random_actuators, thruster, vehicle }
 
 test "a dead thruster is suspected soon, until it's marked as failed" {
   var allocator = vehicle(), plant = healthy(4, 1)
@@ -26,6 +26,28 @@ test "a dead fan is suspected even if it's only run now and then" {
   }
 
   expect allocator.suspects().size == 1
+}
+
+test "a dead actuator is suspected within 30 uses, whatever happens between them" (seed: u32) {
+  var rng = random.new(seed)
+  axes = List.filled_by(1 + rng.below(3), _ => axis(0))
+  var actuators = random_actuators(edit rng, axes.size, 1 + rng.below(5))
+  actuators[0] = thruster(axes.map(_ => 5.0 + 10.0 * rng.float()))
+  var allocator = Allocator.new(axes, actuators), truth = actuators.map(_ => 1.0)
+
+  // Between its uses, it rests or idles too gently to measure, while the others rest or work.
+  (gap, idle, activity) = (rng.below(30), [0.0, 1e-4][rng.below(2)], rng.float())
+  for strength in [1.0, 0.0] {
+    truth[0] = strength
+    for cycle in 0..30 * (gap + 1) {
+      var commands = actuators.map(one => if rng.chance(activity) { one.high } else { one.neutral })
+      commands[0] = if cycle % (gap + 1) == 0 { (0.8).copysign(rng.normal()) } else { idle }
+      measured = deliver(actuators, truth, commands).map(value => value + 0.1 * rng.normal())
+      _ = allocator.observe(commands, measured)
+    }
+  }
+
+  expect allocator.suspects().map(suspect => suspect.actuator) == [0]
 }
 
 test "noise alone makes no suspects" {
