@@ -8,8 +8,8 @@ pub module
 // A control loop can't afford a panic. This covers every module that's imported below, too.
 must not panic
 
-import ./estimator { Estimator, initial_uncertainty }
-import ./misfit { Misfit }
+import ./estimator { Estimator, Surprise, initial_uncertainty }
+import ./misfit { Evidence, Misfit }
 import ./priorities
 import ./probing
 import ./rig { Rig, is_in_range, max_strength }
@@ -68,7 +68,7 @@ pub type Allocator {
   observations: Int = 0,
 }
   claim @estimator.strengths.size == @rig.actuators.size and @failed.size == @rig.actuators.size
-  claim @misfits.size == @rig.axes.size
+  claim @misfits.size == @rig.actuators.size
   claim every pub method {
     identical(@rig, old @rig) and identical(@learning, old @learning)
   }
@@ -103,7 +103,7 @@ pub fn Allocator.new(
     rig: Rig.new(axes, actuators),
     learning,
     estimator: Estimator.new(actuators.size),
-    misfits: List.filled(axes.size, Misfit.new()),
+    misfits: List.filled(actuators.size, Misfit.new()),
     failed: List.filled(actuators.size, false),
   }
 }
@@ -223,13 +223,21 @@ pub fn Allocator.observe(edit self, commands: [F64], measured: [F64]) -> List<F6
     not @failed[i] and commands[i] != @rig.actuators[i].neutral
   })
 
-  if @misfits.any(misfit => misfit.is_alarming()) {
-    @estimator.forget(@staleness(commands, is_used))
-  }
+  is_stale = List.filled_by(commands.size, i => is_used[i] and @misfits[i].is_alarming())
+  if is_stale.has(true) { @estimator.forget(@staleness(commands, is_stale)) }
 
+  var evidence = List.filled(commands.size, Evidence.new())
   for at, axis in @rig.axes {
     contributions = @rig.contributions(at, commands)
-    @misfits[at].record(@estimator.update(contributions, measured[at], axis.noise, is_used))
+    Surprise { amount, expected } =
+      @estimator.update(contributions, measured[at], axis.noise, is_used) else continue
+    for i, contribution in contributions {
+      evidence[i].add(contribution / expected, amount / expected)
+    }
+  }
+
+  for i, used in is_used {
+    if used { @misfits[i].record(evidence[i]) }
   }
 
   @observations = @observations +% 1
@@ -276,13 +284,13 @@ pub fn Allocator.reset_strength(edit self, actuator: Int, strength: F64 = 1.0) f
 
 // The fraction to forget of what's known of each actuator. The harder one works, the likelier it is
 // to be behind a misfit.
-fn Allocator.staleness(self, commands: [F64], is_used: [Bool]) -> List<F64> {
-  require commands.size == @rig.actuators.size, is_used.size == commands.size
-  claim result.size == commands.size and every i, used in is_used { used or result[i] == 0.0 }
+fn Allocator.staleness(self, commands: [F64], is_stale: [Bool]) -> List<F64> {
+  require commands.size == @rig.actuators.size, is_stale.size == commands.size
+  claim result.size == commands.size and every i, stale in is_stale { stale or result[i] == 0.0 }
 
   rate = (@learning.drift / initial_uncertainty).powi(2)
   List.filled_by(commands.size, i => {
-    if not is_used[i] { return 0.0 }
+    if not is_stale[i] { return 0.0 }
     actuator = @rig.actuators[i]
     rate * ((commands[i] - actuator.neutral).abs() / actuator.travel())
   })

@@ -64,16 +64,18 @@ pub fn Estimator.forget(edit self, fractions: [F64]) {
   }
 }
 
+// How far a measurement was from its prediction, and the standard deviation that was expected.
+pub data Surprise { amount: F64, expected: F64 }
+
 // Learns from one axis, on which the actuators would have delivered `contributions` at full
-// strength.
-// Returns how far the measurement was from its prediction, in standard deviations.
+// strength. Returns none if the measurement couldn't be used.
 pub fn Estimator.update(
   edit self,
   contributions: [F64],
   measured: F64,
   noise: F64,
   is_used: [Bool],
-) -> F64 {
+) -> Surprise? {
   require contributions.size == @strengths.size, is_used.size == @strengths.size
   claim @strengths.size == old @strengths.size
   claim every i, used in is_used { used or identical(@strengths[i], old @strengths[i]) }
@@ -88,7 +90,7 @@ pub fn Estimator.update(
 
   // Only an axis with no noise and next to no effort gets here, and dividing would lose every
   // digit.
-  if expected_variance < F64.smallest_normal() { return 0.0 }
+  if expected_variance < F64.smallest_normal() { return none }
   variance = max(expected_variance, (surprise / outlier_deviations).powi(2))
   steps = links.map(link => link / variance.sqrt())
 
@@ -103,7 +105,7 @@ pub fn Estimator.update(
     }
   }
 
-  surprise / expected_variance.sqrt()
+  Surprise { amount: surprise, expected: expected_variance.sqrt() }
 }
 
 fn within_range(strength: F64) -> F64 {

@@ -53,7 +53,8 @@ test "every uncertainty stays from 0 to 0.2, whatever the size of the numbers" (
       measured = if rng.chance(0.2) { wild(edit rng, decades) } else { math.sum(contributions) }
       noise = if rng.chance(0.5) { 0.0 } else { wild(edit rng, decades).abs() }
       is_used = contributions.map(_ => rng.chance(0.8))
-      expect not estimator.update(contributions, measured, noise, is_used).is_nan()
+      surprise = estimator.update(contributions, measured, noise, is_used)
+      expect surprise is none or (surprise is some(one) and (one.amount / one.expected).is_finite())
       for i in 0..count { expect 0.0 <= estimator.uncertainty(i) <= 0.2 + 1e-9 }
     }
   }

@@ -1,6 +1,11 @@
-fn after(deviations: [F64]) -> Misfit {
+fn after(deviations: [F64], contribution: F64 = 10.0) -> Misfit {
   var misfit = Misfit.new()
-  for deviation in deviations { misfit.record(deviation) }
+  for deviation in deviations {
+    var evidence = Evidence.new()
+    evidence.add(contribution, deviation)
+    misfit.record(evidence)
+  }
+
   misfit
 }
 
@@ -14,4 +19,8 @@ test "a small, steady error raises an alarm, which ends when the measurements fi
 
 test "an error that swings both ways raises an alarm" {
   expect after([4.0, -4.0, 4.0, -4.0, 4.0]).is_alarming()
+}
+
+test "errors say little about an actuator whose work is lost in the noise" {
+  expect not after(List.filled(100, 3.0), each(0.0, 1e-200, 0.1)).is_alarming()
 }

@@ -25,7 +25,8 @@ type Filter {
   failed: List<Bool>,
   strengths: List<F64>,
   covariance: Matrix,
-  // For each axis, running means of its surprises and of their squares, in standard deviations.
+  // For each actuator, running means of the surprises along its effect and of their squares, in
+  // standard deviations.
   means: List<F64>,
   squares: List<F64>,
 }
@@ -38,8 +39,8 @@ fn Filter.new(axes: [Axis], actuators: [Actuator], drift: F64) -> Filter {
     failed: actuators.map(_ => false),
     strengths: actuators.map(_ => 1.0),
     covariance: matrix(actuators.size, (i, j) => if i == j { 0.04 } else { 0.0 }),
-    means: axes.map(_ => 0.0),
-    squares: axes.map(_ => 1.0),
+    means: actuators.map(_ => 0.0),
+    squares: actuators.map(_ => 1.0),
   }
 }
 
@@ -66,7 +67,14 @@ fn Filter.let_drift(edit self, efforts: [F64]) {
   @covariance = propagate(decay, @covariance, noise)
 }
 
-fn Filter.measure(edit self, at: Int, offsets: [F64], efforts: [F64], measured: F64) {
+// Returns the surprise and each actuator's contribution, in standard deviations.
+fn Filter.measure(
+  edit self,
+  at: Int,
+  offsets: [F64],
+  efforts: [F64],
+  measured: F64,
+) -> (F64, List<F64>) {
   n = offsets.size
   h = List.filled_by(n, i => @actuators[i].effect[at] * offsets[i])
   links = @covariance.map(row => math.dot(row, h))
@@ -85,9 +93,7 @@ fn Filter.measure(edit self, at: Int, offsets: [F64], efforts: [F64], measured: 
   noise = matrix(n, (i, j) => gains[i] * gains[j] * (variance - math.dot(h, links)))
   @covariance = propagate(kept, @covariance, noise)
 
-  deviations = surprise / variance.sqrt()
-  @means[at] = 0.95 * @means[at] + 0.05 * deviations
-  @squares[at] = 0.95 * @squares[at] + 0.05 * deviations * deviations
+  (surprise / expected.sqrt(), h.map(value => value / expected.sqrt()))
 }
 
 fn Filter.observe(edit self, commands: [F64], measured: [F64]) {
@@ -97,11 +103,22 @@ fn Filter.observe(edit self, commands: [F64], measured: [F64]) {
     if @failed[i] { 0.0 } else { offsets[i].abs() / max(high - neutral, neutral - low) }
   })
 
-  if @means.any(mean => mean.abs() > 0.7) or @squares.any(square => square > 2.5) {
-    @let_drift(efforts)
-  }
+  @let_drift(List.filled_by(efforts.size, i => {
+    if @means[i].abs() > 0.7 or @squares[i] > 2.5 { efforts[i] } else { 0.0 }
+  }))
 
-  for at, value in measured { @measure(at, offsets, efforts, value) }
+  var fits = List<(F64, List<F64>)>()
+  for at, value in measured { fits.push(@measure(at, offsets, efforts, value)) }
+
+  for i, effort in efforts {
+    direction = fits.map(fit => fit.1[i])
+    length = math.dot(direction, direction).sqrt()
+    if effort == 0.0 or length == 0.0 { continue }
+    along = (math.dot(direction, fits.map(fit => fit.0)) / length).clamp(-3.0, 3.0)
+    share = 0.05 * min(length, 1.0).powi(2)
+    @means[i] = (1.0 - share) * @means[i] + share * along
+    @squares[i] = (1.0 - share) * @squares[i] + share * along * along
+  }
 }
 
 fn random_command(edit rng: random.Rng, actuator: Actuator) -> F64 {

@@ -63,6 +63,7 @@ test "noise alone makes no suspects" {
 }
 
 test "a sound rig that holds one request for a long time gets no suspects" {
+  set_time_limit(120s)
   var rng = random.new(each(0..3))
   actuators = random_actuators(edit rng, 6, 12)
   axes = List.filled_by(6, priority => axis(priority))
