@@ -14,6 +14,15 @@ test "one dead fan is picked out from identical ones, under a steady request" {
   expect allocator.suspects().map(suspect => suspect.actuator) == [dead]
 }
 
+test "a dead fan is picked out from identical ones that are stronger than described" {
+  var allocator = Allocator.new([axis(1)], fans(8)), plant = healthy(8, 1)
+  plant.strengths = List.filled(8, 1.25)
+  plant.hold(edit allocator, [32.0], 300)
+  plant.strengths[3] = 0.0
+  plant.hold(edit allocator, [32.0], 1000)
+  expect allocator.suspects().map(suspect => suspect.actuator) == [3]
+}
+
 test "without probing, shares follow the estimates, and the request is still met" {
   var allocator = Allocator.new([axis(1)], fans(4), Learning { probing: false })
   var plant = healthy(4, 2)
