@@ -1,5 +1,6 @@
 import effort { Allocator, Learning }
 import math
+import random
 import ./near { near }
 import ./rigs { axis, fans, healthy }
 
@@ -21,6 +22,27 @@ test "a dead fan is picked out from identical ones that are stronger than descri
   plant.strengths[3] = 0.0
   plant.hold(edit allocator, [32.0], 1000)
   expect allocator.suspects().map(suspect => suspect.actuator) == [3]
+}
+
+test "a dead fan is picked out, however strong the fans were before" (seed: u32) {
+  set_time_limit(120s)
+  var rng = random.new(seed)
+  (count, strength) = (2 + rng.below(7), 0.8 + rng.float())
+  var allocator = Allocator.new([axis(1)], fans(count)), plant = healthy(count, seed)
+  plant.strengths = List.filled(count, strength)
+
+  // The strength is either learned, or loaded as if it had been saved.
+  request = [3.0 * F64(count)]
+  if rng.chance(0.5) {
+    plant.hold(edit allocator, request, 100)
+  } else {
+    for i in 0..count { allocator.reset_strength(i, strength) }
+  }
+
+  dead = rng.below(count)
+  plant.strengths[dead] = 0.0
+  plant.hold(edit allocator, request, 600)
+  expect allocator.suspects().map(suspect => suspect.actuator) == [dead]
 }
 
 test "without probing, shares follow the estimates, and the request is still met" {
