@@ -307,7 +307,7 @@ fn Allocator.effort_unit(self, actuator: Int) -> F64 {
   travel = @rig.actuators[actuator].travel()
   if not @learning.probing { return travel }
   uncertainty = @estimator.uncertainty(actuator)
-  travel * probing.lean(actuator, @strengths()[actuator], uncertainty, @observations)
+  travel * probing.lean(actuator, @estimator.loss(actuator), uncertainty, @observations)
 }
 
 fn Allocator.check_actuator(self, actuator: Int) fails Refusal {

@@ -19,9 +19,14 @@ const outlier_deviations = 3.0
 // keeps the covariance well clear of its own rounding error.
 const model_error = 1e-4
 
-pub type Estimator { pub readonly strengths: List<F64>, covariance: List<List<F64>> }
+pub type Estimator {
+  pub readonly strengths: List<F64>,
+  // The highest that each estimate has been since it was reset, or 1 if that's higher.
+  peaks: List<F64>,
+  covariance: List<List<F64>>,
+}
   claim every strength in @strengths { min_strength <= strength <= max_strength }
-  claim @covariance.size == @strengths.size
+  claim @peaks.size == @strengths.size and @covariance.size == @strengths.size
   claim every row in @covariance { row.size == @strengths.size }
 
 pub fn Estimator.new(count: Size) -> Estimator {
@@ -29,6 +34,7 @@ pub fn Estimator.new(count: Size) -> Estimator {
 
   Estimator {
     strengths: List.filled(count, 1.0),
+    peaks: List.filled(count, 1.0),
     covariance: List.filled_by(count, i => {
       List.filled_by(count, j => if i == j { initial_variance } else { 0.0 })
     }),
@@ -42,11 +48,19 @@ pub fn Estimator.uncertainty(self, actuator: Int) -> F64 {
   @covariance[actuator][actuator].sqrt()
 }
 
+// How much strength an actuator seems to have lost. It may have been stronger than described.
+pub fn Estimator.loss(self, actuator: Int) -> F64 {
+  require 0 <= actuator < @strengths.size
+
+  @peaks[actuator] - @strengths[actuator]
+}
+
 // Starts an actuator over at the given strength.
 pub fn Estimator.reset(edit self, actuator: Int, strength: F64) {
   require 0 <= actuator < @strengths.size, not strength.is_nan()
 
   @strengths[actuator] = within_range(strength)
+  @peaks[actuator] = max(@strengths[actuator], 1.0)
   @forget(List.filled_by(@strengths.size, i => if i == actuator { 1.0 } else { 0.0 }))
 }
 
@@ -98,6 +112,7 @@ pub fn Estimator.update(
     // No input is known to give a NaN, but that isn't proved, and one would spoil every command.
     learned = @strengths[i] + steps[i] * surprise / variance.sqrt()
     if used and not learned.is_nan() { @strengths[i] = within_range(learned) }
+    @peaks[i] = max(@peaks[i], @strengths[i])
 
     edit row = @covariance[i]
     for j in 0..row.size {

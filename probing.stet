@@ -15,10 +15,10 @@ const base_frequency = 1.0 / 40.0
 // Returns a factor near 1 for an actuator's unit of effort. It sways by the part of the actuator's
 // lost strength that's still in doubt, so it's 1 for a sound actuator, and calms as the doubt
 // clears.
-pub fn lean(actuator: Int, strength: F64, uncertainty: F64, observations: Int) -> F64 {
+pub fn lean(actuator: Int, loss: F64, uncertainty: F64, observations: Int) -> F64 {
   claim 0.5 <= result <= 1.5
 
-  doubt = min(max(1.0 - strength, 0.0), uncertainty)
+  doubt = min(loss, uncertainty)
   frequency = base_frequency * (1.0 + (F64(actuator) * golden_ratio).floor_mod(1.0))
   turn = (frequency * F64(observations)).floor_mod(1.0)
   factor = 1.0 + doubt * (math.tau * turn).sin()

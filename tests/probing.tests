@@ -82,6 +82,7 @@ fn sway(edit allocator: Allocator) -> F64 {
 
 test "commands hold still while no actuator looks weak" {
   var allocator = Allocator.new([axis(1)], fans(2))
+  allocator.reset_strength(0, 2.0)
   allocator.reset_strength(0, each(1.0, 1.5))
   expect sway(edit allocator) == 0.0
 }
