@@ -137,3 +137,10 @@ test "nothing is forgotten of a marked actuator, even if it's driven while nothi
   allocator.mark_working(1)
   expect allocator.suspects() == before
 }
+
+test "a dead fan at full power doesn't drag down the estimate of a sound one" {
+  var allocator = Allocator.new([axis(1, 0.0)], fans(2))
+  allocator.reset_strength(0, 0.0)
+  for _ in 0..1000 { _ = allocator.observe([1.0, 0.02], [0.2]) }
+  expect near(allocator.strengths(), [0.001, 1.0], 0.01)
+}
