@@ -1,6 +1,7 @@
 import effort { Actuator, Allocator, Learning }
+import random
 import ./near { near }
-import ./rigs { axis, corners, fans, healthy, thruster, vehicle }
+import ./rigs { axis, corners, deliver, fans, healthy, random_actuators, thruster, vehicle }
 
 test "an observation returns how far the prediction was off" {
   var allocator = Allocator.new([axis(1)], fans(2))
@@ -143,4 +144,20 @@ test "a dead fan at full power doesn't drag down the estimate of a sound one" {
   allocator.reset_strength(0, 0.0)
   for _ in 0..1000 { _ = allocator.observe([1.0, 0.02], [0.2]) }
   expect near(allocator.strengths(), [0.001, 1.0], 0.01)
+}
+
+test "estimates that are right stay right under exact measurements, dead ones too" (seed: u32) {
+  var rng = random.new(seed)
+  axes = List.filled_by(1 + rng.below(4), _ => axis(0, [0.0, 0.001, 0.1][rng.below(3)]))
+  actuators = random_actuators(edit rng, axes.size, 1 + rng.below(6))
+  truth = actuators.map(_ => [0.0, 1.0, 2.0 * rng.float()][rng.below(3)])
+  var allocator = Allocator.new(axes, actuators)
+  for i, strength in truth { allocator.reset_strength(i, strength) }
+
+  before = copy allocator.strengths()
+  for _ in 0..30 {
+    commands = allocator.allocate(axes.map(_ => 10.0 * rng.normal())).commands
+    _ = allocator.observe(commands, deliver(actuators, truth, commands))
+    expect near(allocator.strengths(), before)
+  }
 }
