@@ -19,14 +19,21 @@ const outlier_deviations = 3.0
 // keeps the covariance well clear of its own rounding error.
 const model_error = 1e-4
 
+// When an update is cut off at a limit, the other estimates still take their part of it, and are
+// led astray. So a dead actuator's 0 has to be well inside the limits.
+const min_mean = -0.1
+
 pub type Estimator {
   pub readonly strengths: List<F64>,
+  // The filter's own estimates, which `strengths` follows down to `min_strength`.
+  means: List<F64>,
   // The highest that each estimate has been since it was reset, or 1 if that's higher.
   peaks: List<F64>,
   covariance: List<List<F64>>,
 }
   claim every strength in @strengths { min_strength <= strength <= max_strength }
-  claim @peaks.size == @strengths.size and @covariance.size == @strengths.size
+  claim @means.size == @strengths.size and @peaks.size == @strengths.size
+  claim @covariance.size == @strengths.size
   claim every row in @covariance { row.size == @strengths.size }
 
 pub fn Estimator.new(count: Size) -> Estimator {
@@ -34,6 +41,7 @@ pub fn Estimator.new(count: Size) -> Estimator {
 
   Estimator {
     strengths: List.filled(count, 1.0),
+    means: List.filled(count, 1.0),
     peaks: List.filled(count, 1.0),
     covariance: List.filled_by(count, i => {
       List.filled_by(count, j => if i == j { initial_variance } else { 0.0 })
@@ -60,6 +68,7 @@ pub fn Estimator.reset(edit self, actuator: Int, strength: F64) {
   require 0 <= actuator < @strengths.size, not strength.is_nan()
 
   @strengths[actuator] = within_range(strength)
+  @means[actuator] = strength
   @peaks[actuator] = max(@strengths[actuator], 1.0)
   @forget(List.filled_by(@strengths.size, i => if i == actuator { 1.0 } else { 0.0 }))
 }
@@ -94,7 +103,7 @@ pub fn Estimator.update(
   claim @strengths.size == old @strengths.size
   claim every i, used in is_used { used or identical(@strengths[i], old @strengths[i]) }
 
-  surprise = measured - math.dot(contributions, @strengths)
+  surprise = measured - math.dot(contributions, @means)
 
   // Each strength's covariance with the prediction.
   links = @covariance.map(row => math.dot(row, contributions))
@@ -110,9 +119,12 @@ pub fn Estimator.update(
 
   for i, used in is_used {
     // No input is known to give a NaN, but that isn't proved, and one would spoil every command.
-    learned = @strengths[i] + steps[i] * surprise / variance.sqrt()
-    if used and not learned.is_nan() { @strengths[i] = within_range(learned) }
-    @peaks[i] = max(@peaks[i], @strengths[i])
+    learned = @means[i] + steps[i] * surprise / variance.sqrt()
+    if used and not learned.is_nan() {
+      @means[i] = learned.clamp(min_mean, max_strength)
+      @strengths[i] = within_range(learned)
+      @peaks[i] = max(@peaks[i], @strengths[i])
+    }
 
     edit row = @covariance[i]
     for j in 0..row.size {

@@ -44,8 +44,10 @@ fn Filter.new(axes: [Axis], actuators: [Actuator], drift: F64) -> Filter {
   }
 }
 
+fn Filter.reported(self) -> List<F64> { @strengths.map(strength => max(strength, 0.001)) }
+
 fn Filter.reset(edit self, actuator: Int, strength: F64) {
-  @strengths[actuator] = max(strength, 0.001)
+  @strengths[actuator] = strength
   for i in 0..@strengths.size {
     @covariance[i][actuator] = 0.0
     @covariance[actuator][i] = 0.0
@@ -85,7 +87,7 @@ fn Filter.measure(
   variance = max(expected, surprise * surprise / 9.0)
   gains = List.filled_by(n, i => if efforts[i] == 0.0 { 0.0 } else { links[i] / variance })
   for i, gain in gains {
-    @strengths[i] = (@strengths[i] + gain * surprise).clamp(0.001, 2.0)
+    @strengths[i] = (@strengths[i] + gain * surprise).clamp(-0.1, 2.0)
   }
 
   // Joseph's form holds for any gains, including those that were set to 0.
@@ -159,12 +161,12 @@ test "an allocator learns what a plain filter does" (seed: u32) {
     var measured = deliver(actuators, truth, commands)
     for at, one in axes { measured[at] += one.noise * rng.normal() }
 
-    predicted = deliver(actuators, filter.strengths, commands)
+    predicted = deliver(actuators, filter.reported(), commands)
     surprises = List.filled_by(axes.size, at => measured[at] - predicted[at])
     expect near(allocator.observe(commands, measured), surprises, 1e-6)
 
     filter.observe(commands, measured)
-    expect near(allocator.strengths(), filter.strengths, 1e-7)
+    expect near(allocator.strengths(), filter.reported(), 1e-7)
     for Suspect { actuator, uncertainty, .. } in allocator.suspects() {
       expect uncertainty.is_near(filter.covariance[actuator][actuator].sqrt(), 1e-7)
     }
