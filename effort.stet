@@ -181,6 +181,11 @@ pub fn Allocator.allocate(self, request: [F64]) -> Allocation fails Refusal {
 
   claim if succeeds { identical(result.suspects, @suspects()) }
 
+  // The solver's problem is made from this request, at the estimated strengths.
+  claim before sharing.commands_for(_, wanted, estimates, _) {
+    identical(wanted, request) and identical(estimates, @strengths())
+  }
+
   // Lower priorities give way first. The prover can't follow a search in floats this far.
   tested claim if succeeds {
     every i in 0..@actuators().size {

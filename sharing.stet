@@ -107,6 +107,10 @@ pub fn commands_for(rig: Rig, request: [F64], strengths: [F64], units: [F64]) ->
     }
   }
 
+  claim before tiers_for(_, wanted, estimates, _) {
+    identical(wanted, request) and identical(estimates, strengths)
+  }
+
   bounds = List.filled_by(units.size, i => effort_bounds(rig.actuators[i], units[i]))
   var tiers = List<Tier>()
   for demands in take tiers_for(rig, request, strengths, units) {
