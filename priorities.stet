@@ -81,9 +81,9 @@ pub spec fn could_do_better(
   })
 
   // The squares of the shortfalls are added up, so the largest sets the rounding for them all.
-  // An influence that's near the solver's resolution has been seen to leave over 1e-7 of it.
+  // An influence that's near the solver's resolution has been seen to leave over 1e-10 of it.
   rounding = 1e-200
-    + 1e-5 * math.sum_of(peers, at => {
+    + 1e-9 * math.sum_of(peers, at => {
       weight = rig.axes[at].weight
       reach = math.sum_of(rig.actuators, one => one.effect[at].abs() * (one.high - one.low))
       (weight * reach) * (weight * (reach + request[at].abs()))
