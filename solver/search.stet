@@ -111,7 +111,8 @@ pub fn solve(tiers: [Tier], bounds: [Bounds]) -> List<F64>? {
     pulls = next.pulls.filter(pull => is_inward(pull, places))
 
     // The strongest pull of the highest tier is usually the quickest way on. If the last release
-    // went nowhere, the first variable goes instead, which is Bland's rule against cycles.
+    // went nowhere, the first variable goes instead, which is Bland's rule against cycles. No
+    // test is large enough to need it, but without it, 100 axes of one-way fans can take minutes.
     order = if point == last_stop {
       pulls
     } else {

@@ -61,6 +61,20 @@ test "a request that can be met is met, when cos(90°) was worked out in single 
   expect near(answer.commands, [0.0, 0.5, -1.0])
 }
 
+test "an axis below those that needed a second try is still served" {
+  actuators = [
+    thruster([4e-8, 0.0, 0.3, 0.7, 0.0]),
+    thruster([0.3, 0.3, 0.0, 0.7, 0.0]),
+    thruster([0.0, 0.0, 4e-8, 0.7, 1.0]),
+    thruster([0.0, 0.0, 0.0, 0.0, 1.0]),
+  ]
+
+  var request = deliver(actuators, [1.0, 1.0, 1.0, 1.0], [0.0, 0.5, -1.0, 0.0])
+  request[4] = 5.0
+  answer = Allocator.new(List.filled_by(5, at => axis(-at)), actuators).allocate(request)
+  expect near(answer.commands, [0.0, 0.5, -1.0, 1.0])
+}
+
 test "the unit of a command doesn't change an actuator's share" {
   pulses = Actuator { effect: [0.025], low: 1100.0, high: 1900.0, neutral: 1500.0 }
   allocator = Allocator.new([axis(1)], [thruster([10.0]), pulses])

@@ -272,6 +272,20 @@ test "actuators at the edge of rounding error don't hide what two axes would gai
   expect commands_for(useful[..] + faint, [-0.5, -0.5])[1].is_near(0.2 / 1.36, 1e-9)
 }
 
+test "pairs of faint effects don't let the lowest axis take from the middle one" {
+  actuators = [
+    thruster([-0.9, -3e-6, 0.0]),
+    thruster([-0.6, -1.0, -3e-6]),
+    thruster([3e-6, 0.0, 0.0]),
+    thruster([-3e-6, -3e-6, 0.0]),
+    thruster([-1.0, -1.0, 3e-6]),
+    thruster([-3e-6, 3e-6, -3e-6]),
+  ]
+
+  answer = Allocator.new([axis(3), axis(2), axis(1)], actuators).allocate([-0.5, 2.0, -1000.0])
+  expect near(answer.predicted[..2], [-0.5, 0.8], 1e-4)
+}
+
 test "the top axes come as close as they would alone, with effects around the cutoff" (seed: u32) {
   set_time_limit(120s)
   var rng = random.new(seed)
