@@ -4,7 +4,8 @@
 - **Who marks an actuator as failed?** The caller does. The package only lists suspects, since a bad sensor can make a good actuator look dead.
 - **Can two axes have the same priority?** Yes. They share a shortfall by weighted least squares.
 - **What counts as unused?** An actuator whose command is exactly its neutral value, or that is marked as failed.
-- **Should a rig be refused if the influences on one axis are more than about 1e8 apart?** It's accepted, since a stray effect such as cos(90°) is common and usually harmless. But on such a rig, rounding can break rule 3. README.md says how often.
+- **Should an actuator be allowed to have no limit?** It can't today. A limit such as 1e30 is accepted and taken literally, and then rules 3 and 6 break: beside a fan with limits of 0 and 1e30, one with limits of -1 and 1 is never used. Limits a million times too wide still keep rule 3, but a failure takes thousands of observations to find. The alternatives are to refuse rigs whose travels are that far apart, or to add a field for an actuator's typical travel.
+- **How small an effect is rounding error?** Under 1e-11 of the strongest on its axis. So when a higher axis can't be met, an effect of 4e-8, which is cos(90°) in single precision, draws an actuator from its real work. A cutoff near 1e-6 would prevent that, but would ignore real actuators that small. README.md says how the cutoff can break rule 3.
 
 ## Rules that must always hold
 1. No actuator is ever told to go past its limits.
@@ -18,6 +19,7 @@
 
 ## Other rules
 - Among commands that come equally close to a request, the ones chosen have the least sum of squared efforts, apart from probing. An effort is a command's distance from neutral, as a fraction of the actuator's longer travel. So a weaker actuator is worked less.
+- Only work that stands out from an axis's noise counts toward finding that an actuator has changed. One that's run now and then takes about as many uses to be found as one that runs all the time.
 - A suspect stays in use until it's marked, and is driven to its limit if the others can't meet a request.
 - A neutral value has to be within its actuator's limits, or rules 1 and 2 would conflict.
 - Effects, limits, requests and measurements have to be from -1e30 to 1e30, so that their products fit in a float.
