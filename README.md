@@ -70,7 +70,7 @@ On one core, bench/main.stet takes about 25 µs for a cycle of 6 axes and 8 actu
 - `predicted` follows the formula above at the estimated strengths, and `unmet` is the request less `predicted`. `observe` returns the measurements less the same prediction, made before it learns.
 - The suspects are exactly the unmarked actuators whose estimates are below `suspect_below`, in order and with those estimates.
 - `Allocator.new` accepts exactly the descriptions whose sizes match and whose numbers are in range. Every other call refuses all invalid arguments and accepts all valid ones, except that `allocate` could fail with `:unsolved`, and `is_failed` refuses nothing. A call that's refused changes nothing.
-- The problem that's made from a request has each axis once, ranked by priority, with its own request and weight and the estimated strengths. An effect is left out only if it's stray, as described below. The proof stops there: that stray effects are left out, the problem's bounds, and rescaling and solving it are only tested.
+- The problem that's made from a request has each axis once, ranked by priority, with its own request and weight and the estimated strengths. The proof stops there: which effects are left out as stray, the problem's bounds, and rescaling and solving it are only tested.
 
 ## What's only tested
 - That a request is met if it can be, that lower priorities give way first, and that the work is spread evenly.
