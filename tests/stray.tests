@@ -1,0 +1,47 @@
+// An effect that's under 1e-6 of the strongest actuator's on its axis has no say in the commands.
+
+import effort { Actuator, Allocator }
+import ./near { near }
+import ./rigs { axis, thruster }
+
+// Heave is the first axis, and outranks surge.
+fn diver(thrusters: [Actuator]) -> Allocator { Allocator.new([axis(2), axis(1)], thrusters) }
+
+// One thruster for each axis. The one for surge also has the given effect on heave.
+fn pair(on_heave: F64) -> Allocator { diver([thruster([40.0, 0.0]), thruster([on_heave, 40.0])]) }
+
+test "single-precision rounding doesn't cost a vehicle its surge when heave can't be met" {
+  vertical = List.filled(4, thruster([40.0, 0.0]))
+  horizontal = [28.0, 28.0, -28.0, -28.0].map(surge => thruster([-1.75e-6, surge]))
+  vehicle = diver(vertical + horizontal)
+  expect near(vehicle.allocate([150.0, 20.0]).predicted, [150.0, 20.0])
+  expect near(vehicle.allocate([170.0, 20.0]).predicted, [160.0, 20.0])
+}
+
+test "a stray effect doesn't take a thruster from its work, even once the real one is marked" {
+  var allocator = pair(-1.75e-6)
+  expect near(allocator.allocate([50.0, 20.0]).commands, [1.0, 0.5])
+
+  allocator.mark_failed(0)
+  expect near(allocator.allocate([5.0, 20.0]).commands, [0.0, 0.5])
+}
+
+test "what a stray effect delivers isn't made up for, but it's predicted and shown as unmet" {
+  var allocator = pair(-1.75e-6)
+  answer = allocator.allocate([20.0, 20.0])
+  expect near(answer.commands, [0.5, 0.5], 1e-12)
+  expect near(answer.predicted, [19.999999125, 20.0], 1e-12)
+  expect near(answer.unmet, [8.75e-7, 0.0], 1e-12)
+  expect near(allocator.observe(answer.commands, [20.0, 20.0]), [8.75e-7, 0.0], 1e-12)
+}
+
+test "an effect is stray only if it's under 1e-6 of the strongest" {
+  expect near(pair(3.9e-5).allocate([50.0, -20.0]).commands, [1.0, -0.5])
+  expect near(pair(each(4e-5, 4.1e-5)).allocate([50.0, -20.0]).commands, [1.0, 1.0])
+}
+
+test "an effect that a long travel makes up for isn't stray" {
+  long = Actuator { effect: [2e-5], low: -1e6, high: 1e6 }
+  answer = Allocator.new([axis(1)], [thruster([40.0]), long]).allocate([50.0])
+  expect near(answer.commands, [1.0, 500_000.0], 1e-6) and near(answer.unmet, [0.0])
+}
