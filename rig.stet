@@ -114,6 +114,30 @@ pub fn Rig.new(axes: [Axis], actuators: [Actuator]) -> Rig fails SetupError {
   Rig { axes, actuators }
 }
 
+// The most that an actuator can deliver on an axis, as it was described.
+spec fn Rig.influence(self, actuator: Int, axis: Int) -> F64 {
+  @actuators[actuator].effect[axis].abs() * @actuators[actuator].travel()
+}
+
+// Says that the actuator has the greatest influence on the axis, and is the first that has.
+spec fn Rig.is_strongest(self, actuator: Int, axis: Int) -> Bool {
+  (every other in 0..@actuators.size { @influence(other, axis) <= @influence(actuator, axis) })
+    and every earlier in 0..actuator { @influence(earlier, axis) < @influence(actuator, axis) }
+}
+
+// The effect that commands are chosen by. It's 0 for a stray one, which is under 1e-6 of the
+// strongest actuator's, both as an effect and as an influence.
+pub spec fn Rig.counted_effect(self, actuator: Int, axis: Int) -> F64 {
+  one = @actuators[actuator]
+  is_stray = any i, other in @actuators {
+    one.effect[axis].abs() < 1e-6 * other.effect[axis].abs()
+      and @influence(actuator, axis) < 1e-6 * other.effect[axis].abs() * other.travel()
+      and @is_strongest(i, axis)
+  }
+
+  if is_stray { 0.0 } else { one.effect[axis] }
+}
+
 // Returns what each actuator would deliver on an axis at full strength.
 pub fn Rig.contributions(self, axis: Int, commands: [F64]) -> List<F64> {
   require 0 <= axis < @axes.size, commands.size == @actuators.size

@@ -51,10 +51,8 @@ fn is_stray(actuator: Actuator, other: Actuator, at: Int) -> Bool {
 // weak.
 fn real_effects(rig: Rig, at: Int) -> List<F64> {
   require 0 <= at < rig.axes.size
-  claim result.size == rig.actuators.size and every i, actuator in rig.actuators {
-    identical(result[i], actuator.effect[at])
-      or (result[i] == 0.0 and any other in rig.actuators { is_stray(actuator, other, at) })
-  }
+  claim result.size == rig.actuators.size
+    and every i, effect in result { identical(effect, rig.counted_effect(i, at)) }
 
   strongest = rig.actuators.max_by(one => one.effect[at].abs() * one.travel()) else return []
   rig.actuators.map(one => if is_stray(one, strongest, at) { 0.0 } else { one.effect[at] })
@@ -73,7 +71,7 @@ spec fn is_for_axis(
     and identical(demand.weight, rig.axes[at].weight)
     and demand.coefficients.size == units.size
     and every i, coefficient in demand.coefficients {
-      identical(coefficient, real_effects(rig, at)[i] * strengths[i] * units[i])
+      identical(coefficient, rig.counted_effect(i, at) * strengths[i] * units[i])
     }
 }
 

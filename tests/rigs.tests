@@ -39,6 +39,19 @@ pub fn random_actuators(edit rng: random.Rng, axes: Size, count: Size) -> List<A
   })
 }
 
+pub fn travel(one: Actuator) -> F64 { max(one.high - one.neutral, one.neutral - one.low) }
+
+// The size under which an actuator's effect on an axis is stray.
+pub fn stray_below(actuators: [Actuator], i: Int, at: Int) -> F64 {
+  var effect = 0.0, influence = 0.0
+  for one in actuators {
+    size = one.effect[at].abs()
+    if size * travel(one) > influence { (effect, influence) = (size, size * travel(one)) }
+  }
+
+  if influence == 0.0 { 0.0 } else { 1e-6 * min(effect, influence / travel(actuators[i])) }
+}
+
 // What the machine really delivers, given its actuators' true strengths.
 pub fn deliver(actuators: [Actuator], strengths: [F64], commands: [F64]) -> List<F64> {
   var total = List.filled(actuators[0].effect.size, 0.0)

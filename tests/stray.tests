@@ -1,8 +1,9 @@
 // An effect that's under 1e-6 of the strongest actuator's on its axis has no say in the commands.
 
 import effort { Actuator, Allocator }
+import random
 import ./near { near }
-import ./rigs { axis, thruster }
+import ./rigs { axis, stray_below, thruster, wild }
 
 // Heave is the first axis, and outranks surge.
 fn diver(thrusters: [Actuator]) -> Allocator { Allocator.new([axis(2), axis(1)], thrusters) }
@@ -44,4 +45,59 @@ test "an effect that a long travel makes up for isn't stray" {
   long = Actuator { effect: [2e-5], low: -1e6, high: 1e6 }
   answer = Allocator.new([axis(1)], [thruster([40.0]), long]).allocate([50.0])
   expect near(answer.commands, [1.0, 500_000.0], 1e-6) and near(answer.unmet, [0.0])
+}
+
+// Some effects are 0, and some actuators are one-way or can't move.
+fn uneven_actuators(edit rng: random.Rng, axes: Size, decades: F64) -> List<Actuator> {
+  List.filled_by(2 + rng.below(7), _ => {
+    neutral = F64(rng.below(3))
+    Actuator {
+      effect: List.filled_by(axes, _ => if rng.chance(0.3) {
+        0.0
+      } else {
+        wild(edit rng, decades)
+      }),
+      low: neutral - wild(edit rng, decades).abs(),
+      high: neutral + wild(edit rng, decades).abs(),
+      neutral,
+    }
+  })
+}
+
+test "stray effects in place of zeros change no command, whatever is weak or marked" (seed: u32) {
+  set_time_limit(120s)
+  var rng = random.new(seed)
+  for _ in 0..10 {
+    decades = 8.0 * rng.float()
+    axes = List.filled_by(1 + rng.below(5), _ => axis(rng.below(4)))
+    actuators = uneven_actuators(edit rng, axes.size, decades)
+    var with_strays = copy actuators
+    for i, one in actuators {
+      for at, effect in one.effect {
+        if effect != 0.0 { continue }
+        size = [0.999, rng.float(), 1e-9][rng.below(3)] * stray_below(actuators, i, at)
+        with_strays[i].effect[at] = size.copysign(rng.normal())
+      }
+    }
+
+    var clean = Allocator.new(axes, actuators), dusty = Allocator.new(axes, with_strays)
+    for _ in 0..5 {
+      (chosen, strength) = (rng.below(actuators.size), [0.0, 2.0 * rng.float()][rng.below(2)])
+      if rng.chance(0.5) {
+        clean.mark_failed(chosen)
+        dusty.mark_failed(chosen)
+      } else {
+        clean.reset_strength(chosen, strength)
+        dusty.reset_strength(chosen, strength)
+      }
+
+      // This moves the probing on, and changes no estimate.
+      (idle, silence) = (actuators.map(one => one.neutral), axes.map(_ => 0.0))
+      _ = clean.observe(idle, silence)
+      _ = dusty.observe(idle, silence)
+
+      request = axes.map(_ => wild(edit rng, 2.0 * decades + 1.0))
+      expect dusty.allocate(request).commands == clean.allocate(request).commands
+    }
+  }
 }
