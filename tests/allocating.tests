@@ -2,7 +2,7 @@ import effort { Actuator, Allocator, Axis }
 import math
 import random
 import ./near { near }
-import ./rigs { axis, corners, deliver, fans, random_actuators, thruster }
+import ./rigs { allocate_faint, axis, corners, deliver, fans, random_actuators, thruster }
 
 test "a request that can be met is shared evenly" {
   answer = Allocator.new([axis(1), axis(2), axis(3)], corners()).allocate([20.0, 0.0, 5.0])
@@ -45,11 +45,11 @@ test "an effect that is only rounding error doesn't draw an actuator from its wo
 
 test "a faint effect on higher axes doesn't pin an actuator that a lower axis needs" {
   actuators = [thruster([1.0, 1.0, 0.0]), thruster([1e-9, 0.0, 1.0])]
-  allocator = Allocator.new([axis(2), axis(2), axis(1)], actuators)
-  expect near(allocator.allocate([0.5 + 0.001e-9, 0.5, 0.001]).commands, [0.5, 0.001], 1e-6)
+  answer = allocate_faint([axis(2), axis(2), axis(1)], actuators, [0.5 + 0.001e-9, 0.5, 0.001])
+  expect near(answer.commands, [0.5, 0.001], 1e-6)
 }
 
-test "a request that can be met is met, when cos(90°) was worked out in single precision" {
+test "a request that can be met is met, when it hangs on a chain of faint effects" {
   actuators = [
     thruster([4e-8, 0.0, 0.3, 0.7]),
     thruster([0.3, 0.3, 0.0, 0.7]),
@@ -57,7 +57,7 @@ test "a request that can be met is met, when cos(90°) was worked out in single 
   ]
 
   request = deliver(actuators, [1.0, 1.0, 1.0], [0.0, 0.5, -1.0])
-  answer = Allocator.new([axis(4), axis(3), axis(2), axis(1)], actuators).allocate(request)
+  answer = allocate_faint([axis(4), axis(3), axis(2), axis(1)], actuators, request)
   expect near(answer.commands, [0.0, 0.5, -1.0])
 }
 
@@ -71,7 +71,7 @@ test "an axis below those that needed a second try is still served" {
 
   var request = deliver(actuators, [1.0, 1.0, 1.0, 1.0], [0.0, 0.5, -1.0, 0.0])
   request[4] = 5.0
-  answer = Allocator.new(List.filled_by(5, at => axis(-at)), actuators).allocate(request)
+  answer = allocate_faint(List.filled_by(5, at => axis(-at)), actuators, request)
   expect near(answer.commands, [0.0, 0.5, -1.0, 1.0])
 }
 
@@ -117,7 +117,7 @@ test "a long chain of faint effects gets an answer" {
 
   request = List.filled_by(count, at => if at == 0 { faint / 2.0 } else { 0.0 })
   expected = List.filled_by(count, i => if i == 0 { 0.5 } else { (-1.0).powi(i) })
-  expect near(Allocator.new(axes, actuators).allocate(request).commands, expected)
+  expect near(allocate_faint(axes, actuators, request).commands, expected)
 }
 
 test "the least weight is enough for an axis that nothing competes with" {

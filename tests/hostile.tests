@@ -3,7 +3,7 @@
 import effort { Actuator, Allocator, Axis, Learning }
 import math
 import random
-import ./rigs { deliver, thruster, wild }
+import ./rigs { allocate_faint, deliver, thruster, wild }
 
 fn wild_actuators(edit rng: random.Rng, axes: Size, decades: F64) -> List<Actuator> {
   List.filled_by(1 + rng.below(10), _ => Actuator {
@@ -78,7 +78,8 @@ test "the highest axes get whatever can be delivered of them, however uneven the
   var rng = random.new(seed)
   for _ in 0..200 {
     axes = List.filled_by(1 + rng.below(6), _ => Axis { priority: rng.below(4), noise: 0.1 })
-    actuators = if rng.chance(0.5) {
+    is_faint = rng.chance(0.5)
+    actuators = if is_faint {
       faint_actuators(edit rng, axes.size)
     } else {
       wild_actuators(edit rng, axes.size, 14.0 * rng.float())
@@ -92,7 +93,13 @@ test "the highest axes get whatever can be delivered of them, however uneven the
       if one.priority < lowest { request[at] = wild(edit rng, 4.0) }
     }
 
-    for at, unmet in Allocator.new(axes, actuators).allocate(request).unmet {
+    answer = if is_faint {
+      allocate_faint(axes, actuators, request)
+    } else {
+      Allocator.new(axes, actuators).allocate(request)
+    }
+
+    for at, unmet in answer.unmet {
       reach = math.sum_of(actuators, one => one.effect[at].abs() * (one.high - one.low))
       if axes[at].priority >= lowest { expect unmet.abs() <= 1e-8 * reach }
     }

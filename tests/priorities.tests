@@ -6,7 +6,7 @@ import math
 import random
 import ./exact { Puzzle, Wish }
 import ./near { near }
-import ./rigs { axis, deliver, thruster, wild }
+import ./rigs { allocate_faint, axis, deliver, thruster, wild }
 
 // Apart from the strengths, its numbers are small and whole. The model needs that, and it makes
 // ties, repeated rows and answers on a limit common.
@@ -215,8 +215,7 @@ test "requests that cancel out leave the actuators exactly at neutral" {
 // Neutral commands would meet the top axis, so it has to be met, whatever the others ask for.
 fn keeps_the_top_axis(effects: [List<F64>], lower_request: [F64]) -> Bool {
   axes = [axis(2), axis(1), axis(1), axis(1)]
-  answer =
-    Allocator.new(axes, effects.map(effect => thruster(effect))).allocate([0.0] + lower_request)
+  answer = allocate_faint(axes, effects.map(effect => thruster(effect)), [0.0] + lower_request)
   answer.unmet[0].abs() <= 1e-8 * math.sum_of(effects, effect => effect[0].abs())
 }
 
@@ -244,7 +243,7 @@ test "rounding among lower axes of very different sizes costs the top one nothin
 // The first two axes come first, and any other is below them.
 fn commands_for(actuators: [Actuator], request: [F64]) -> List<F64> {
   axes = List.filled_by(request.size, at => axis(Int(at < 2)))
-  Allocator.new(axes, actuators).allocate(request).commands
+  allocate_faint(axes, actuators, request).commands
 }
 
 fn fan(effect: [F64]) -> Actuator { Actuator { effect, low: 0.0, high: 1.0 } }
@@ -286,7 +285,7 @@ test "pairs of faint effects don't let the lowest axis take from the middle one"
   expect near(answer.predicted[..2], [-0.5, 0.8], 1e-4)
 }
 
-test "the top axes come as close as they would alone, with effects around the cutoff" (seed: u32) {
+test "the top axes come as close as they would alone, with effects around 1e-11" (seed: u32) {
   set_time_limit(120s)
   var rng = random.new(seed)
   for _ in 0..200 {

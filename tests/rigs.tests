@@ -1,4 +1,4 @@
-import effort { Actuator, Allocator, Axis }
+import effort { Actuator, Allocation, Allocator, Axis }
 import random
 
 pub fn axis(priority: Int, noise: F64 = 0.1) -> Axis { Axis { priority, noise } }
@@ -50,6 +50,19 @@ pub fn stray_below(actuators: [Actuator], i: Int, at: Int) -> F64 {
   }
 
   if influence == 0.0 { 0.0 } else { 1e-6 * min(effect, influence / travel(actuators[i])) }
+}
+
+// Allocates for actuators whose travels are 1, in such a way that their faint effects reach the
+// solver. An extra actuator, which is marked, is the strongest on each axis by its long travel
+// alone, so nothing over 1e-13 of the largest effect is stray.
+pub fn allocate_faint(axes: [Axis], actuators: [Actuator], request: [F64]) -> Allocation {
+  largest =
+    List.filled_by(axes.size, at => actuators.map(one => one.effect[at].abs()).max() else 0.0)
+  spare = Actuator { effect: largest.map(effect => 1e-7 * effect), low: 0.0, high: 1.001e7 }
+  var allocator = Allocator.new(axes, actuators + [spare])
+  allocator.mark_failed(actuators.size)
+  answer = allocator.allocate(request)
+  Allocation { ..answer, commands: answer.commands[..actuators.size] }
 }
 
 // What the machine really delivers, given its actuators' true strengths.
