@@ -5,17 +5,18 @@
 - **Can two axes have the same priority?** Yes. They share a shortfall by weighted least squares.
 - **What counts as unused?** An actuator whose command is exactly its neutral value, or that is marked as failed.
 - **Should an actuator be allowed to have no limit?** It can't today. A limit such as 1e30 is accepted and taken literally, and then rules 3 and 6 break: beside a fan with limits of 0 and 1e30, one with limits of -1 and 1 is never used. Limits a million times too wide still keep rule 3, but a failure takes thousands of observations to find. The alternatives are to refuse rigs whose travels are that far apart, or to add a field for an actuator's typical travel.
-- **How small an effect is rounding error?** Under 1e-11 of the strongest on its axis. So when a higher axis can't be met, an effect of 4e-8, which is cos(90°) in single precision, draws an actuator from its real work. A cutoff near 1e-6 would prevent that, but would ignore real actuators that small. README.md says how the cutoff can break rule 3.
+- **Which actuator is the strongest, when several have the same influence?** The first that's listed. If their effects differ, their order can decide whether another's effect is stray.
 
 ## Rules that must always hold
 1. No actuator is ever told to go past its limits.
 2. An actuator that I marked as failed gets exactly its neutral value, until I say that it works.
-3. A request that can be met is met. If it can't be, no axis gives up anything for one of lower priority.
+3. A request that can be met is met. If it can't be, no axis gives up anything for one of lower priority. This is about the rig with its stray effects taken as 0.
 4. The unmet part is my request, less what the commands are predicted to deliver.
 5. An actuator's strength estimate never changes while it sits unused, unless I set it myself.
 6. An actuator that weakens is found out, and its share moves to the rest.
 7. A call that is refused changes nothing.
 8. No call panics.
+9. Putting stray effects where a rig has zeros changes no command, at the same marks and estimates.
 
 ## Other rules
 - Among commands that come equally close to a request, the ones chosen have the least sum of squared efforts, apart from probing. An effort is a command's distance from neutral, as a fraction of the actuator's longer travel. So a weaker actuator is worked less.

@@ -55,7 +55,7 @@ A bad description fails with a `SetupError`, and any other bad call with a `Refu
 - **Give real limits.** They set the scale of an actuator's effort, so 1e30 doesn't mean "no limit". Beside such an actuator the others count for nothing, and it's never found to have failed.
 - **Err high on `noise`.** Whatever it doesn't cover is blamed on the actuators. Subtract steady loads such as buoyancy or drag from a measurement, pair it with the commands that caused it, and skip `observe` while the power or a sensor is off.
 - **The model is linear.** If thrust goes with the square of speed, let the command be thrust, and convert it afterward.
-- **Commands may sway under a steady request.** While an actuator looks weaker than it was, or than described, work is shifted back and forth to find out which one it is, with no change to the prediction. `Learning { probing: false }` turns that off.
+- **Commands may sway under a steady request.** While an actuator looks weaker than it was, or than described, work is shifted back and forth to find out which one it is, with no change to the prediction apart from stray effects. `Learning { probing: false }` turns that off.
 - **Actuators that always move together can't be told apart,** as with identical fans that are all at full power, or aren't probed. Their total is still learned, but the blame may fall on any of them or none, and `uncertainty` stays high.
 - **A suspect is only a suspect.** Even the example's test for one that's plainly gone picked a sound actuator in about 1 of 500 simulated rigs, in the worst of the settings tried.
 
@@ -70,13 +70,14 @@ On one core, bench/main.stet takes about 25 µs for a cycle of 6 axes and 8 actu
 - `predicted` follows the formula above at the estimated strengths, and `unmet` is the request less `predicted`. `observe` returns the measurements less the same prediction, made before it learns.
 - The suspects are exactly the unmarked actuators whose estimates are below `suspect_below`, in order and with those estimates.
 - `Allocator.new` accepts exactly the descriptions whose sizes match and whose numbers are in range. Every other call refuses all invalid arguments and accepts all valid ones, except that `allocate` could fail with `:unsolved`, and `is_failed` refuses nothing. A call that's refused changes nothing.
-- The problem that's made from a request has each axis once, ranked by priority, with its own request and weight and the estimated strengths. The proof stops there: which effects are left out as stray, the problem's bounds, and rescaling and solving it are only tested.
+- The problem that's made from a request has each axis once, ranked by priority, with its own request and weight and the estimated strengths. It has 0 for each stray effect, and every other as it was described. The proof stops there: the problem's bounds, and rescaling and solving it, are only tested.
 
 ## What's only tested
-- That a request is met if it can be, that lower priorities give way first, and that the work is spread evenly.
+- That a request is met if it can be, that lower priorities give way first, and that the work is spread evenly. These are about the rig with its stray effects taken as 0.
   - `allocate` is compared with a model in exact arithmetic, on small rigs with weights, neutrals, uneven limits, marks and learned strengths, in units from 1e-286 to 1e24. Large rigs are only checked for consistency.
   - On rigs with faint effects, the highest axes have to get whatever can be delivered of them, and the top two have to come as close as they would alone.
   - A `tested claim` on `allocate` says that no actuator, moved alone, could do noticeably more for the highest axes that it affects. It allows a miss of about 3e-5 of their range, and more if the request is far out of reach. It's tried on many of the calls that the tests make, and never in your program.
+- That putting stray effects where a rig has zeros changes no command, at the same marks and estimates.
 - That `allocate` never fails with `:unsolved`, which it would if its arithmetic overflowed or its search ran out of steps. It's tried on numbers of every allowed size.
 - That estimates find the true strengths, even of an actuator that's seldom used, and ride out noise, glitches and long steady spells. `observe` is compared with a plain Kalman filter, and run on simulated machines, but on no real hardware.
 - Which error a bad call gets, and that `uncertainty` is from 0 to 0.2.
@@ -84,9 +85,14 @@ On one core, bench/main.stet takes about 25 µs for a cycle of 6 axes and 8 actu
 ## What's checked at run time
 Neither of these has been seen to happen. An update that came out as NaN would leave the estimate as it was, and probing would leave an actuator alone if it was about to sway its share by more than half.
 
+## Stray effects
+An actuator's influence on an axis is its effect times its longer travel. The strongest actuator on an axis is the one with the greatest influence as the rig was described, even if it has since weakened or been marked. An effect is stray if it's **under 1e-6 of the strongest actuator's,** both as an effect and as an influence. That covers cos(90°) in single precision, which is 4e-8.
+
+Commands are chosen as if each stray effect were 0. So a real effect that small goes unused, and a request may be missed by what the stray effects deliver. `predicted`, `unmet` and `observe` use every effect as it was described, so `unmet` shows that miss.
+
+An effect that isn't stray counts in full, however much it costs a lower axis. That includes rounding error that a long travel makes up for, and any effect on an axis that has nothing but rounding errors. So **write 0 for an effect that should be 0,** where you can.
+
 ## Where precision runs out
-An actuator's influence on an axis is its effect times its strength and its longer travel. One that's under 1e-11 of the strongest in use on that axis is taken for rounding error. So is a stray effect, which is under 1e-11 of the strongest actuator's as the rig was described, both as an effect and as an influence, even if that actuator has since weakened or been marked.
+The solver takes an influence for rounding error if, at the estimated strengths, it's under 1e-11 of the greatest in use on its axis. Close to that, it can count for one request and not for the next.
 
-Any other influence counts in full, however much it costs a lower axis. That includes cos(90°) in single precision, which is 4e-8, and any effect on an axis that has nothing but rounding errors. Close to the cutoff, it can count for one request and not for the next. So **write 0 for an effect that should be 0.**
-
-The tests find a possible request met to 1e-8 of each axis's range, and a higher axis may give up 1e-10 of its range for that. A request that relies on a stray effect can be missed by much more. Among random rigs with influences up to 1e32 apart and some actuators nearly dead, about 1 in 4,000 missed by over 1e-4. `unmet` still shows the miss.
+With stray effects taken as 0, the tests find a possible request met to 1e-8 of each axis's range, and a higher axis may give up 1e-10 of its range for that.

@@ -158,7 +158,8 @@ pub spec fn Allocator.are_within_limits(self, commands: [F64]) -> Bool {
 }
 
 // Returns the commands that come closest to the request, which has a value for each axis. Among
-// those that come equally close, it picks the ones that spread the work most evenly.
+// those that come equally close, it picks the ones that spread the work most evenly. They're chosen
+// as if each stray effect were 0, but the prediction has every effect.
 pub fn Allocator.allocate(self, request: [F64]) -> Allocation fails Refusal {
   claim terminates
   claim rig.are_axis_values(request, @rig.axes.size) == (succeeds or fails :unsolved)
@@ -188,9 +189,10 @@ pub fn Allocator.allocate(self, request: [F64]) -> Allocation fails Refusal {
 
   // Lower priorities give way first. The prover can't follow a search in floats this far.
   tested claim if succeeds {
+    counted = sharing.without_strays(@rig)
     every i in 0..@actuators().size {
       @is_failed(i)
-        or not priorities.could_do_better(@rig, @strengths(), request, result.commands, i)
+        or not priorities.could_do_better(counted, @strengths(), request, result.commands, i)
     }
   }
 

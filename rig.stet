@@ -138,6 +138,15 @@ pub spec fn Rig.counted_effect(self, actuator: Int, axis: Int) -> F64 {
   if is_stray { 0.0 } else { one.effect[axis] }
 }
 
+// The same rig, with the effects that are listed for each axis.
+pub spec fn Rig.with_effects(self, by_axis: [List<F64>]) -> Rig {
+  actuators = range_list(0, @actuators.size).map(i => {
+    Actuator { ..@actuators[i], effect: by_axis.map(effects => effects[i]) }
+  })
+
+  Rig { axes: @axes, actuators }
+}
+
 // Returns what each actuator would deliver on an axis at full strength.
 pub fn Rig.contributions(self, axis: Int, commands: [F64]) -> List<F64> {
   require 0 <= axis < @axes.size, commands.size == @actuators.size

@@ -9,7 +9,11 @@ import ./rig { Actuator, Rig }
 import ./solver/merging
 import ./solver/scaling { Demand }
 import ./solver/search { Bounds }
-import ./solver/step { Tier, resolution }
+import ./solver/step { Tier }
+
+// An effect that's under this fraction of the strongest is taken for rounding error. It's well
+// above cos(90°) in single precision, which is 4e-8.
+const stray_cutoff = 1e-6
 
 fn effort_bounds(actuator: Actuator, unit: F64) -> Bounds {
   proved require actuator.has_valid_limits() and unit >= 0.0
@@ -42,13 +46,12 @@ fn command_for(actuator: Actuator, unit: F64, bounds: Bounds, effort: F64) -> F6
 fn is_stray(actuator: Actuator, other: Actuator, at: Int) -> Bool {
   require 0 <= at < actuator.effect.size, at < other.effect.size
 
-  (effect, cutoff) = (actuator.effect[at].abs(), resolution * other.effect[at].abs())
+  (effect, cutoff) = (actuator.effect[at].abs(), stray_cutoff * other.effect[at].abs())
   effect < cutoff and effect * actuator.travel() < cutoff * other.travel()
 }
 
-// Returns each actuator's effect on an axis, with 0 for any that's stray. The solver can't be left
-// to find those, since it doesn't see an actuator that's marked, and sees little of one that's
-// weak.
+// Returns each actuator's effect on an axis, with 0 for any that's stray. They're judged on the rig
+// as it was described, so a mark or a loss of strength never makes one count.
 fn real_effects(rig: Rig, at: Int) -> List<F64> {
   require 0 <= at < rig.axes.size
   claim result.size == rig.actuators.size
@@ -56,6 +59,13 @@ fn real_effects(rig: Rig, at: Int) -> List<F64> {
 
   strongest = rig.actuators.max_by(one => one.effect[at].abs() * one.travel()) else return []
   rig.actuators.map(one => if is_stray(one, strongest, at) { 0.0 } else { one.effect[at] })
+}
+
+// The rig that commands are chosen for. It's made from `real_effects`, since `counted_effect` is
+// too slow for a claim that's tested on every call.
+pub spec fn without_strays(rig: Rig) -> Rig {
+  effects = range_list(0, rig.axes.size).map(at => real_effects(rig, at))
+  rig.with_effects(effects)
 }
 
 // Says that the demand asks for the axis's request, of each actuator at its estimated strength.

@@ -3,7 +3,7 @@
 import effort { Actuator, Allocator, Axis, Learning }
 import math
 import random
-import ./rigs { allocate_faint, deliver, thruster, wild }
+import ./rigs { allocate_faint, deliver, thruster, wild, without_strays }
 
 fn wild_actuators(edit rng: random.Rng, axes: Size, decades: F64) -> List<Actuator> {
   List.filled_by(1 + rng.below(10), _ => Actuator {
@@ -51,16 +51,21 @@ test "numbers of every allowed size get an answer" (seed: u32) {
   for decades in [0.0, 2.0, 8.0, 30.0, 160.0, 324.0] { exercise(edit rng, decades) }
 }
 
+fn reach(actuators: [Actuator], at: Int) -> F64 {
+  math.sum_of(actuators, one => one.effect[at].abs() * (one.high - one.low))
+}
+
 test "what can be delivered is, when influences on an axis are up to 1e8 apart" {
   var rng = random.new(1)
   for _ in 0..5000 {
     axes = List.filled_by(1 + rng.below(6), _ => Axis { priority: rng.below(3), noise: 0.1 })
     actuators = wild_actuators(edit rng, axes.size, 2.0)
+    (counted, sound) = (without_strays(actuators), actuators.map(_ => 1.0))
     commands = actuators.map(one => [one.low, one.high, (one.low + one.high) / 2.0][rng.below(3)])
-    request = deliver(actuators, actuators.map(_ => 1.0), commands)
-    for at, unmet in Allocator.new(axes, actuators).allocate(request).unmet {
-      reach = math.sum_of(actuators, one => one.effect[at].abs() * (one.high - one.low))
-      expect unmet.abs() <= 1e-7 * reach
+    request = deliver(counted, sound, commands)
+    answer = Allocator.new(axes, actuators).allocate(request)
+    for at, delivered in deliver(counted, sound, answer.commands) {
+      expect (request[at] - delivered).abs() <= 1e-7 * reach(counted, at)
     }
   }
 }
@@ -85,23 +90,28 @@ test "the highest axes get whatever can be delivered of them, however uneven the
       wild_actuators(edit rng, axes.size, 14.0 * rng.float())
     }
 
+    // Faint effects are tried both where they count, and where they may be stray.
+    do_all_count = is_faint and rng.chance(0.7)
+    counted = if do_all_count { copy actuators } else { without_strays(actuators) }
+
     // The axes below `lowest` ask for anything at all.
-    lowest = rng.below(3)
+    (lowest, sound) = (rng.below(3), actuators.map(_ => 1.0))
     commands = actuators.map(one => [one.low, one.high, 0.0, one.high / 2.0][rng.below(4)])
-    var request = deliver(actuators, actuators.map(_ => 1.0), commands)
+    var request = deliver(counted, sound, commands)
     for at, one in axes {
       if one.priority < lowest { request[at] = wild(edit rng, 4.0) }
     }
 
-    answer = if is_faint {
+    answer = if do_all_count {
       allocate_faint(axes, actuators, request)
     } else {
       Allocator.new(axes, actuators).allocate(request)
     }
 
-    for at, unmet in answer.unmet {
-      reach = math.sum_of(actuators, one => one.effect[at].abs() * (one.high - one.low))
-      if axes[at].priority >= lowest { expect unmet.abs() <= 1e-8 * reach }
+    for at, delivered in deliver(counted, sound, answer.commands) {
+      if axes[at].priority >= lowest {
+        expect (request[at] - delivered).abs() <= 1e-8 * reach(counted, at)
+      }
     }
   }
 }

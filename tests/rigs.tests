@@ -52,6 +52,17 @@ pub fn stray_below(actuators: [Actuator], i: Int, at: Int) -> F64 {
   if influence == 0.0 { 0.0 } else { 1e-6 * min(effect, influence / travel(actuators[i])) }
 }
 
+pub fn without_strays(actuators: [Actuator]) -> List<Actuator> {
+  var counted = copy actuators
+  for i, one in actuators {
+    for at, effect in one.effect {
+      if effect.abs() < stray_below(actuators, i, at) { counted[i].effect[at] = 0.0 }
+    }
+  }
+
+  counted
+}
+
 // Allocates for actuators whose travels are 1, in such a way that their faint effects reach the
 // solver. An extra actuator, which is marked, is the strongest on each axis by its long travel
 // alone, so nothing over 1e-13 of the largest effect is stray.
