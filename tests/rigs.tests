@@ -39,7 +39,7 @@ pub fn random_actuators(edit rng: random.Rng, axes: Size, count: Size) -> List<A
   })
 }
 
-pub fn travel(one: Actuator) -> F64 { max(one.high - one.neutral, one.neutral - one.low) }
+fn travel(one: Actuator) -> F64 { max(one.high - one.neutral, one.neutral - one.low) }
 
 // The size under which an actuator's effect on an axis is stray.
 pub fn stray_below(actuators: [Actuator], i: Int, at: Int) -> F64 {

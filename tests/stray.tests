@@ -3,7 +3,7 @@
 import effort { Actuator, Allocator }
 import random
 import ./near { near }
-import ./rigs { axis, stray_below, thruster, wild }
+import ./rigs { axis, stray_below, thruster, wild, without_strays }
 
 // Heave is the first axis, and outranks surge.
 fn diver(thrusters: [Actuator]) -> Allocator { Allocator.new([axis(2), axis(1)], thrusters) }
@@ -45,6 +45,19 @@ test "an effect that a long travel makes up for isn't stray" {
   long = Actuator { effect: [2e-5], low: -1e6, high: 1e6 }
   answer = Allocator.new([axis(1)], [thruster([40.0]), long]).allocate([50.0])
   expect near(answer.commands, [1.0, 500_000.0], 1e-6) and near(answer.unmet, [0.0])
+}
+
+test "the strongest actuator is the one with the greatest influence, not the greatest effect" {
+  short = Actuator { effect: [50.0, 0.0], low: -0.01, high: 0.01 }
+  allocator = diver([thruster([40.0, 0.0]), short, thruster([2e-6, 40.0])])
+  expect near(allocator.allocate([50.0, -20.0]).commands, [1.0, 0.01, -0.5])
+}
+
+test "of two actuators with the same influence, the first is the strongest" {
+  (plain, long) = (thruster([40.0, 0.0]), Actuator { effect: [5.0, 0.0], low: -8.0, high: 8.0 })
+  faint = thruster([2e-5, 40.0])
+  expect near(diver([plain, long, faint]).allocate([99.0, -20.0]).commands, [1.0, 8.0, -0.5])
+  expect near(diver([long, plain, faint]).allocate([99.0, -20.0]).commands, [8.0, 1.0, 1.0])
 }
 
 // Some effects are 0, and some actuators are one-way or can't move.
@@ -98,6 +111,27 @@ test "stray effects in place of zeros change no command, whatever is weak or mar
 
       request = axes.map(_ => wild(edit rng, 2.0 * decades + 1.0))
       expect dusty.allocate(request).commands == clean.allocate(request).commands
+    }
+  }
+}
+
+test "a request that's out of reach uses every actuator whose effect isn't stray" (seed: u32) {
+  var rng = random.new(seed)
+  for _ in 0..20 {
+    // The last actuator's effect is just to one side of the cutoff.
+    var actuators = uneven_actuators(edit rng, 1, 1.0)
+    (last, reach) = (actuators.size, (10.0).pow(4.0 * rng.float() - 2.0))
+    actuators.push(Actuator { effect: [0.0], low: -reach, high: reach })
+    actuators[last].effect[0] = [0.999, 1.001][rng.below(2)] * stray_below(actuators, last, 0)
+
+    var allocator = Allocator.new([axis(1)], actuators)
+    marked = rng.below(last)
+    allocator.mark_failed(marked)
+    commands = allocator.allocate([1e6]).commands
+    for i, one in without_strays(actuators) {
+      effect = if i == marked { 0.0 } else { one.effect[0] }
+      expect commands[i]
+        == if effect > 0.0 { one.high } else if effect < 0.0 { one.low } else { one.neutral }
     }
   }
 }
