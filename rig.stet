@@ -27,7 +27,9 @@ pub data Axis {
 // An actuator delivers `effect[axis] * strength * (command - neutral)` on each axis.
 pub data Actuator { effect: List<F64>, low: F64, high: F64, neutral: F64 = 0.0 }
 
-pub spec fn Actuator.has_valid_limits(self) -> Bool { -1e30 <= @low <= @neutral <= @high <= 1e30 }
+pub spec fn Actuator.has_valid_limits(self) -> Bool {
+  -1e30 <= @low <= @neutral <= @high <= 1e30 and @high - @neutral < 1e9 and @neutral - @low < 1e9
+}
 
 // The farthest that a command can be from neutral.
 pub fn Actuator.travel(self) -> F64 {

@@ -1,6 +1,7 @@
 // There's no way to say that an actuator has no limit.
 
 import effort { Actuator, Allocator }
+import random
 import ./near { near }
 import ./rigs { axis, thruster }
 
@@ -30,4 +31,21 @@ test "a travel just under 1e9 is accepted, and the fan beside it is still used" 
 test "only the travel is capped, and not the limits or the neutral" {
   far = Actuator { effect: [1.0], low: 2e9 - 1.0, high: 2e9 + 1.0, neutral: 2e9 }
   expect Allocator.new([axis(1)], [far]).allocate([0.5]).commands == [2_000_000_000.5]
+}
+
+test "limits are either refused as too wide, or leave an ordinary fan in use" (seed: u32) {
+  var rng = random.new(seed)
+  for _ in 0..20 {
+    // The second fan only runs one way, and the request is for the other.
+    (way, travel) =
+      ((1.0).copysign(rng.normal()), (10.0).pow([10.0, 32.0][rng.below(2)] * rng.float()))
+    (low, high) = (min(way * travel, 0.0), max(way * travel, 0.0))
+    allocator = duct(low, high) catch error {
+      expect error == :bad_limits(1) and travel >= 1e9
+      continue
+    }
+
+    wanted = -way * (0.1 + 0.9 * rng.float())
+    expect near(allocator.allocate([wanted]).commands, [wanted, 0.0])
+  }
 }
