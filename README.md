@@ -52,7 +52,7 @@ A bad description fails with a `SetupError`, and any other bad call with a `Refu
 
 ## Using it well
 - **Priorities are strict,** and the higher number wins. A lower axis gives up any amount for the least gain on a higher one. For a compromise, give axes the same priority, and weights.
-- **Give real limits.** They set the scale of an actuator's effort, so 1e30 doesn't mean "no limit". Beside such an actuator the others count for nothing, and it's never found to have failed.
+- **Give real limits.** They set the scale of an actuator's effort, and there's no way to say "no limit". An actuator is refused if its longer travel, from neutral to a limit, is 1e9 or more. Limits that are under that but far too wide still make a failure slow to find.
 - **Err high on `noise`.** Whatever it doesn't cover is blamed on the actuators. Subtract steady loads such as buoyancy or drag from a measurement, pair it with the commands that caused it, and skip `observe` while the power or a sensor is off.
 - **The model is linear.** If thrust goes with the square of speed, let the command be thrust, and convert it afterward.
 - **Commands may sway under a steady request.** While an actuator looks weaker than it was, or than described, work is shifted back and forth to find out which one it is, with no change to the prediction apart from stray effects. `Learning { probing: false }` turns that off.
@@ -69,7 +69,7 @@ On one core, bench/main.stet takes about 25 µs for a cycle of 6 axes and 8 actu
 - Every estimate starts at 1, and is always from 0.001 to 2.
 - `predicted` follows the formula above at the estimated strengths, and `unmet` is the request less `predicted`. `observe` returns the measurements less the same prediction, made before it learns.
 - The suspects are exactly the unmarked actuators whose estimates are below `suspect_below`, in order and with those estimates.
-- `Allocator.new` accepts exactly the descriptions whose sizes match and whose numbers are in range. Every other call refuses all invalid arguments and accepts all valid ones, except that `allocate` could fail with `:unsolved`, and `is_failed` refuses nothing. A call that's refused changes nothing.
+- `Allocator.new` accepts exactly the descriptions whose sizes match, whose numbers are in range and whose travels are all under 1e9. Every other call refuses all invalid arguments and accepts all valid ones, except that `allocate` could fail with `:unsolved`, and `is_failed` refuses nothing. A call that's refused changes nothing.
 - The problem that's made from a request has each axis once, ranked by priority, with its own request and weight and the estimated strengths. It has 0 for each stray effect, and every other as it was described. The proof stops there: the problem's bounds, and rescaling and solving it, are only tested.
 
 ## What's only tested

@@ -6,6 +6,10 @@ import math
 // 1e308.
 pub const max_magnitude = 1e30
 
+// A travel this long is taken to stand for "no limit". Travel sets the scale of an actuator's
+// effort, so beside such a one the others would count for nothing.
+const travel_cap = 1e9
+
 // An estimate never quite reaches 0. If it did, the actuator would never be used again, and so
 // could never show that the estimate was wrong.
 pub const min_strength = 0.001
@@ -24,11 +28,12 @@ pub data Axis {
   weight: F64 = 1.0,
 }
 
-// An actuator delivers `effect[axis] * strength * (command - neutral)` on each axis.
+// An actuator delivers `effect[axis] * strength * (command - neutral)` on each axis. `low` and
+// `high` are its real limits, and each has to be less than 1e9 from `neutral`.
 pub data Actuator { effect: List<F64>, low: F64, high: F64, neutral: F64 = 0.0 }
 
 pub spec fn Actuator.has_valid_limits(self) -> Bool {
-  -1e30 <= @low <= @neutral <= @high <= 1e30 and @high - @neutral < 1e9 and @neutral - @low < 1e9
+  -1e30 <= @low <= @neutral <= @high <= 1e30 and max(@high - @neutral, @neutral - @low) < 1e9
 }
 
 // The farthest that a command can be from neutral.
@@ -70,7 +75,8 @@ SetupError is Shown {
       :bad_weight(at) => "axis {at} needs a weight above 0, up to 1e30"
       :wrong_effect_count(at) => "actuator {at} needs one effect for each axis"
       :bad_effect(at) => "actuator {at} needs effects from -1e30 to 1e30"
-      :bad_limits(at) => "actuator {at} needs -1e30 <= low <= neutral <= high <= 1e30"
+      :bad_limits(at) =>
+        "actuator {at} needs its real limits: low <= neutral <= high, each under 1e9 from neutral"
       :bad_drift => "drift has to be from 0 to 0.2"
       :bad_suspect_below => "suspect_below has to be from 0 to 1"
     }
@@ -111,6 +117,7 @@ pub fn Rig.new(axes: [Axis], actuators: [Actuator]) -> Rig fails SetupError {
     if effect.size != axes.size { fail :wrong_effect_count(at) }
     if not effect.all(is_in_range) { fail :bad_effect(at) }
     if not (-max_magnitude <= low <= neutral <= high <= max_magnitude) { fail :bad_limits(at) }
+    if actuator.travel() >= travel_cap { fail :bad_limits(at) }
   }
 
   Rig { axes, actuators }

@@ -6,10 +6,12 @@ import random
 import ./rigs { allocate_faint, deliver, thruster, wild, without_strays }
 
 fn wild_actuators(edit rng: random.Rng, axes: Size, decades: F64) -> List<Actuator> {
+  // The travels are as far apart as the effects, in a unit that keeps them under 1e9.
+  unit = (10.0).pow(min(8.999 - min(decades, 30.0), 0.0))
   List.filled_by(1 + rng.below(10), _ => Actuator {
     effect: List.filled_by(axes, _ => wild(edit rng, decades)),
-    low: -wild(edit rng, decades).abs(),
-    high: wild(edit rng, decades).abs(),
+    low: -unit * wild(edit rng, decades).abs(),
+    high: unit * wild(edit rng, decades).abs(),
   })
 }
 
@@ -118,11 +120,12 @@ test "the highest axes get whatever can be delivered of them, however uneven the
 
 test "the largest numbers don't overflow" {
   huge = Axis { priority: 0, noise: each(0.0, 1e30), weight: 1e30 }
-  giant = Actuator { effect: [1e30, -1e30], low: -1e30, high: 1e30, neutral: -1e30 }
-  var allocator = Allocator.new([huge, huge], [giant, giant])
+  giant = Actuator { effect: [1e30, -1e30], low: 0.0, high: 999_999_999.0 }
+  far = Actuator { ..giant, low: -1e30, high: -1e30, neutral: -1e30 }
+  var allocator = Allocator.new([huge, huge], [giant, giant, far])
   for _ in 0..50 {
     expect allocator.allocate([1e30, -1e30]).unmet.all(value => value.is_finite())
-    _ = allocator.observe([1e30, 1e30], [-1e30, 1e30])
+    _ = allocator.observe([giant.high, giant.high, far.high], [-1e30, 1e30])
   }
 
   expect allocator.suspects().size == 2

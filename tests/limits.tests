@@ -31,6 +31,9 @@ test "a travel just under 1e9 is accepted, and the fan beside it is still used" 
 test "only the travel is capped, and not the limits or the neutral" {
   far = Actuator { effect: [1.0], low: 2e9 - 1.0, high: 2e9 + 1.0, neutral: 2e9 }
   expect Allocator.new([axis(1)], [far]).allocate([0.5]).commands == [2_000_000_000.5]
+
+  // Its range is nearly 2e9, but neither of its travels is.
+  expect duct(-999_999_999.0, 999_999_999.0) succeeds
 }
 
 test "limits are either refused as too wide, or leave an ordinary fan in use" (seed: u32) {

@@ -37,11 +37,12 @@ test "an effect that is only rounding error still counts for nothing once the re
 }
 
 test "an actuator takes over from a marked one, however different their commands' units" {
-  long = Actuator { effect: [1.0], low: -1e15, high: 1e15 }
-  strong = Actuator { effect: [1e15], low: -1e-15, high: 1e-15 }
-  var allocator = Allocator.new([axis(1)], [each(long, strong), thruster([0.5])])
+  long = Actuator { effect: [1e7], low: -1e8, high: 1e8 }
+  strong = Actuator { effect: [1e22], low: -1e-22, high: 1e-22 }
+  spare = Actuator { effect: [0.5e7], low: -1e-7, high: 1e-7 }
+  var allocator = Allocator.new([axis(1)], [each(long, strong), spare])
   allocator.mark_failed(0)
-  expect near(allocator.allocate([0.25]).commands, [0.0, 0.5])
+  expect near(allocator.allocate([0.25]).commands, [0.0, 0.5e-7], 1e-16)
 }
 
 test "an actuator that doesn't exist can't be marked" {
