@@ -2,7 +2,9 @@ import effort { Actuator, Allocator, Axis }
 import math
 import random
 import ./near { near }
-import ./rigs { allocate_faint, axis, corners, deliver, fans, random_actuators, thruster }
+import ./rigs {
+  allocate_faint, axis, corners, deliver, fans, random_actuators, thruster, without_strays,
+}
 
 test "a request that can be met is shared evenly" {
   answer = Allocator.new([axis(1), axis(2), axis(3)], corners()).allocate([20.0, 0.0, 5.0])
@@ -146,17 +148,25 @@ test "a bad request is refused" {
   expect allocator.allocate([each(F64.nan(), F64.infinity(), -1e31)]) fails :bad_value(0)
 }
 
-test "whatever some commands could deliver is met in full" (seed: u32) {
+fn expect_possible_request_met(seed: u32) {
   var rng = random.new(seed)
   axes = List.filled_by(1 + rng.below(8), _ => axis(rng.below(5)))
   actuators = random_actuators(edit rng, axes.size, 1 + rng.below(24))
   commands = actuators.map(one => [one.low, one.high, (one.low + one.high) / 2.0][rng.below(3)])
-  healthy = List.filled(actuators.size, 1.0)
-  request = deliver(actuators, healthy, commands)
+  (counted, healthy) = (without_strays(actuators), List.filled(actuators.size, 1.0))
+  request = deliver(counted, healthy, commands)
 
   answer = Allocator.new(axes, actuators).allocate(request)
-  expect near(deliver(actuators, healthy, answer.commands), request, 1e-7)
-  expect near(answer.predicted, request, 1e-7)
+  expect near(deliver(counted, healthy, answer.commands), request, 1e-7)
+  expect near(answer.predicted, deliver(actuators, healthy, answer.commands))
+}
+
+test "whatever some commands could deliver is met in full" (seed: u32) {
+  expect_possible_request_met(seed)
+}
+
+test "a possible request is met on a drawn rig that happens to have a stray effect" {
+  expect_possible_request_met(880_335_594)
 }
 
 test "the higher axes get what they would if the lower ones didn't exist" (seed: u32) {
@@ -169,7 +179,12 @@ test "the higher axes get what they would if the lower ones didn't exist" (seed:
   trimmed = actuators.map(one => Actuator { ..one, effect: one.effect[..higher.size] })
   alone = Allocator.new(higher, trimmed).allocate(request[..higher.size])
   together = Allocator.new(axes, actuators).allocate(request)
-  expect near(together.unmet[..higher.size], alone.unmet, 1e-7)
+  (counted, healthy) = (without_strays(trimmed), List.filled(actuators.size, 1.0))
+  expect near(
+    deliver(counted, healthy, together.commands),
+    deliver(counted, healthy, alone.commands),
+    1e-7,
+  )
 }
 
 // The best commands are unique, so a search that stopped short would show as a difference.
