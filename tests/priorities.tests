@@ -212,6 +212,20 @@ test "requests that cancel out leave the actuators exactly at neutral" {
   expect allocator.allocate([1.0, -1.0, -1.0]).commands == [2.0, -2.0]
 }
 
+test "a nearly dead actuator that has no work is left exactly at neutral" {
+  actuators = [
+    Actuator { effect: [1.0, -1.0, 1.0], low: 0.0, high: 3.0 },
+    Actuator { effect: [-2.0, 0.0, 1.0], low: -3.0, high: 2.0 },
+    Actuator { effect: [0.0, 1.0, 0.0], low: -3.0, high: 0.0 },
+    Actuator { effect: [2.0, -2.0, -1.0], low: -3.0, high: 1.0 },
+  ]
+
+  var allocator = Allocator.new([axis(3), axis(2), axis(1)], actuators, Learning { probing: false })
+  for i, strength in [0.001, 0.5, 0.001, 1.0] { allocator.reset_strength(i, strength) }
+
+  expect allocator.allocate([-2.0, 0.0, 1.0]).commands[0] == 0.0
+}
+
 // Neutral commands would meet the top axis, so it has to be met, whatever the others ask for.
 fn keeps_the_top_axis(effects: [List<F64>], lower_request: [F64]) -> Bool {
   axes = [axis(2), axis(1), axis(1), axis(1)]
