@@ -226,6 +226,30 @@ test "a nearly dead actuator that has no work is left exactly at neutral" {
   expect allocator.allocate([-2.0, 0.0, 1.0]).commands[0] == 0.0
 }
 
+test "two axes that only a nearly dead actuator tells apart are served precisely" (seed: u32) {
+  set_time_limit(120s)
+  var rng = random.new(seed)
+  for _ in 0..10 {
+    // The last axis differs from the first in actuator 0 alone, which so has to stay at neutral.
+    actuators = List.filled_by(4 + rng.below(2), i => {
+      (top, middle) = (between(edit rng, -2, 2), between(edit rng, -2, 2))
+      Actuator { effect: [top, middle, if i == 0 { top + 1.0 } else { top }], low: -3.0, high: 3.0 }
+    })
+
+    wanted = between(edit rng, -2, 2)
+    case = Case {
+      axes: [axis(3), axis(2), axis(1)],
+      actuators,
+      strengths: List.filled_by(actuators.size, i => if i < 2 { 0.001 } else { 0.5 + rng.float() }),
+      failed: actuators.map(_ => false),
+      request: [wanted, between(edit rng, -1, 1), wanted],
+    }
+
+    answer = case.allocator(Learning { probing: false }).allocate(case.request)
+    expect near(answer.commands[..1], case.best_commands()[..1], 1e-10)
+  }
+}
+
 // Neutral commands would meet the top axis, so it has to be met, whatever the others ask for.
 fn keeps_the_top_axis(effects: [List<F64>], lower_request: [F64]) -> Bool {
   axes = [axis(2), axis(1), axis(1), axis(1)]
