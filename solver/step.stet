@@ -159,6 +159,7 @@ fn absorb(edit basis: List<Row>, take rows: List<Row>, free: Size, held: Size) -
     row.drop_dust()
   }
 
+  above = basis.size
   var decided = List<Row>()
   while find_pivot(rows) is some((at, column)) {
     invariant have_shape(basis, free, held) and have_shape(rows, free, held)
@@ -169,9 +170,12 @@ fn absorb(edit basis: List<Row>, take rows: List<Row>, free: Size, held: Size) -
 
     if pivot.goal.abs() < pivot_resolution * pivot.goal_scale { pivot.goal = 0.0 }
 
-    // Besides this tier's earlier pivots, this removes what rounding left of the tiers above.
+    // Rounding and dropped dust leave a trace of the tiers above in the coefficients, but not in
+    // the goal. So that's removed from them alone, before this tier's earlier pivots are.
     var direction = copy pivot
-    direction.reduce(basis)
+    direction.reduce(basis[..above])
+    direction.goal = pivot.goal
+    direction.reduce(basis[above..])
 
     // If that was all there was, its direction is noise, and following it would undo those tiers.
     // It then stays as it was, since subtracting its peers would change the tier's squared error.
