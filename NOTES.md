@@ -5,6 +5,7 @@
 - **Can two axes have the same priority?** Yes. They share a shortfall by weighted least squares.
 - **What counts as unused?** An actuator whose command is exactly its neutral value, or that is marked as failed.
 - **Which actuator is the strongest, when several have the same influence?** The first that's listed. If their effects differ, their order can decide whether another's effect is stray.
+- **Does rule 3 cover an actuator whose influence is under 1e-11 of another's?** It's only kept to a fraction of the axis's range, so such an actuator goes unused, even if its effect isn't stray. Beside a fan with an effect of 1000 and limits of 0 and 9e8, one with an effect of 1 and limits of -1 and 1 doesn't meet a request of -0.5. `unmet` shows the miss.
 
 ## Rules that must always hold
 1. No actuator is ever told to go past its limits.

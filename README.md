@@ -93,6 +93,6 @@ Commands are chosen as if each stray effect were 0. So a real effect that small 
 An effect that isn't stray counts in full, however much it costs a lower axis. That includes rounding error that a long travel makes up for, and any effect on an axis that has nothing but rounding errors. So **write 0 for an effect that should be 0,** where you can.
 
 ## Where precision runs out
-The solver takes an influence for rounding error if, at the estimated strengths, it's under 1e-11 of the greatest in use on its axis. Close to that, it can count for one request and not for the next.
+The solver takes an influence for rounding error if, at the estimated strengths, it's under 1e-11 of the greatest in use on its axis. So an actuator can go unused beside one whose effect and travel are both far larger. Close to that ratio, it can count for one request and not for the next.
 
 With stray effects taken as 0, the tests find a possible request met to 1e-8 of each axis's range, and a higher axis may give up 1e-10 of its range for that.
