@@ -57,7 +57,7 @@ A bad description fails with a `SetupError`, and any other bad call with a `Refu
 - **The model is linear.** If thrust goes with the square of speed, let the command be thrust, and convert it afterward.
 - **Commands may sway under a steady request.** While an actuator looks weaker than it was, or than described, work is shifted back and forth to find out which one it is, with no change to the prediction apart from stray effects. `Learning { probing: false }` turns that off.
 - **Actuators that always move together can't be told apart,** as with identical fans that are all at full power, or aren't probed. Their total is still learned, but the blame may fall on any of them or none, and `uncertainty` stays high.
-- **A suspect is only a suspect.** Even the example's test for one that's plainly gone picked a sound actuator in about 1 of 500 simulated rigs, in the worst of the settings tried.
+- **A suspect is only a suspect.** Even the example's test for one that's plainly gone picked a sound actuator in about 1 of 500 simulated rigs, in the worst of the settings tried. On rare occasions, one that's seldom run shares the blame when another dies, even with a low `uncertainty`.
 
 On one core, bench/main.stet takes about 25 µs for a cycle of 6 axes and 8 actuators at their limits, 9 ms for 20 and 100, and 0.5 s for 50 and 500. A request that's easy to meet is 3 to 70 times quicker. Many one-way actuators are the slow case, when each axis has its own priority and most ask for 0. That has taken 0.1 s for 40 axes and 80 actuators, and 15 s for 100 and 200.
 
