@@ -30,10 +30,27 @@ pub data Axis {
 
 // An actuator delivers `effect[axis] * strength * (command - neutral)` on each axis. `low` and
 // `high` are its real limits, and each has to be less than 1e9 from `neutral`.
-pub data Actuator { effect: List<F64>, low: F64, high: F64, neutral: F64 = 0.0 }
+pub data Actuator {
+  effect: List<F64>,
+  low: F64,
+  high: F64,
+  neutral: F64 = 0.0,
+  // How fast a step may move the command away from neutral, and toward it, in command units per
+  // second. A rate is above 0 and at most 1e30, and one that's left out restricts nothing.
+  speed_up_rate: F64? = none,
+  slow_down_rate: F64? = none,
+  // The time constant with which the output follows the command, in seconds from 0 to 1e30.
+  lag: F64 = 0.0,
+}
 
 pub spec fn Actuator.has_valid_limits(self) -> Bool {
   -1e30 <= @low <= @neutral <= @high <= 1e30 and max(@high - @neutral, @neutral - @low) < 1e9
+}
+
+pub spec fn Actuator.has_valid_timing(self) -> Bool {
+  (if @speed_up_rate is some(rate) { 0.0 < rate <= 1e30 })
+    and (if @slow_down_rate is some(rate) { 0.0 < rate <= 1e30 })
+    and 0.0 <= @lag <= 1e30
 }
 
 // The farthest that a command can be from neutral.
@@ -65,6 +82,8 @@ pub type SetupError =
   | wrong_effect_count(Int)
   | bad_effect(Int)
   | bad_limits(Int)
+  | bad_rate(Int)
+  | bad_lag(Int)
   | bad_drift
   | bad_suspect_below
 
@@ -77,6 +96,8 @@ SetupError is Shown {
       :bad_effect(at) => "actuator {at} needs effects from -1e30 to 1e30"
       :bad_limits(at) =>
         "actuator {at} needs its real limits: low <= neutral <= high, each under 1e9 from neutral"
+      :bad_rate(at) => "actuator {at} needs each rate to be left out, or above 0, up to 1e30"
+      :bad_lag(at) => "actuator {at} needs a lag from 0 to 1e30"
       :bad_drift => "drift has to be from 0 to 0.2"
       :bad_suspect_below => "suspect_below has to be from 0 to 1"
     }
@@ -86,13 +107,20 @@ SetupError is Shown {
 // This is false for NaN and the infinities too.
 pub fn is_in_range(value: F64) -> Bool { -max_magnitude <= value <= max_magnitude }
 
+fn is_valid_rate(rate: F64?) -> Bool {
+  given = rate else return true
+  0.0 < given <= max_magnitude
+}
+
 pub type Rig { pub readonly axes: List<Axis>, pub readonly actuators: List<Actuator> }
   claim is_valid(@axes, @actuators)
 
 pub spec fn is_valid(axes: [Axis], actuators: [Actuator]) -> Bool {
   (every axis in axes { 0.0 <= axis.noise <= 1e30 and 0.0 < axis.weight <= 1e30 })
     and every actuator in actuators {
-      actuator.has_valid_limits() and are_axis_values(actuator.effect, axes.size)
+      actuator.has_valid_limits()
+        and actuator.has_valid_timing()
+        and are_axis_values(actuator.effect, axes.size)
     }
 }
 
@@ -113,11 +141,13 @@ pub fn Rig.new(axes: [Axis], actuators: [Actuator]) -> Rig fails SetupError {
   }
 
   for at, actuator in actuators {
-    Actuator { effect, low, high, neutral } = actuator
+    Actuator { effect, low, high, neutral, speed_up_rate, slow_down_rate, lag } = actuator
     if effect.size != axes.size { fail :wrong_effect_count(at) }
     if not effect.all(is_in_range) { fail :bad_effect(at) }
     if not (-max_magnitude <= low <= neutral <= high <= max_magnitude) { fail :bad_limits(at) }
     if actuator.travel() >= travel_cap { fail :bad_limits(at) }
+    if not (is_valid_rate(speed_up_rate) and is_valid_rate(slow_down_rate)) { fail :bad_rate(at) }
+    if not (0.0 <= lag <= max_magnitude) { fail :bad_lag(at) }
   }
 
   Rig { axes, actuators }

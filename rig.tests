@@ -23,6 +23,25 @@ test "a bad actuator is refused by its position" {
   expect Rig.new([flow], [Actuator { ..fan, neutral: bad }]) fails :bad_limits(0)
 }
 
+test "a bad rate is refused by its actuator's position" {
+  bad = each(0.0, -1.0, F64.nan(), F64.infinity(), 1.1e30)
+  expect Rig.new([flow], [fan, Actuator { ..fan, speed_up_rate: bad }]) fails :bad_rate(1)
+  expect Rig.new([flow], [fan, Actuator { ..fan, slow_down_rate: bad }]) fails :bad_rate(1)
+  expect "{SetupError.bad_rate(1)}".contains("actuator 1")
+}
+
+test "a bad lag is refused by its actuator's position" {
+  bad = each(-1.0, F64.nan(), F64.infinity(), 1.1e30)
+  expect Rig.new([flow], [fan, Actuator { ..fan, lag: bad }]) fails :bad_lag(1)
+  expect "{SetupError.bad_lag(1)}".contains("actuator 1")
+}
+
+test "rates and lags are accepted up to the ends of their ranges" {
+  (rate, lag) = (each(5e-324, 1e30), each(0.0, 1e30))
+  timed = Actuator { ..fan, speed_up_rate: rate, slow_down_rate: rate, lag }
+  expect Rig.new([flow], [timed]) succeeds
+}
+
 test "neutral has to be within the limits, since a failed actuator must keep to both" {
   expect Rig.new([flow], [Actuator { ..fan, low: 0.2 }]) fails :bad_limits(0)
 }
