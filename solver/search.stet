@@ -1,12 +1,13 @@
 // Bounded least squares with strict priorities, by an active-set search.
 //
-// The search starts at 0 and never leaves the bounds. It walks toward the best point for the
-// variables that are free, holds any that meets a bound on the way, and on arriving releases one
-// that is pulled away from its bound. When none is, the point is the best one.
+// The search starts as near to 0 as the bounds allow, and never leaves them. It walks toward the
+// best point for the variables that are free, holds any that meets a bound on the way, and on
+// arriving releases one that is pulled away from its bound. When none is, the point is the best
+// one.
 
 import ./step { Pull, Step, Tier }
 
-pub data Bounds { low: F64, high: F64 } where low <= 0.0 <= high
+pub data Bounds { low: F64, high: F64 } where low <= high
 
 type Place = free | at_low | at_high
 
@@ -63,8 +64,11 @@ fn detour(tiers: [Tier], point: [F64], is_held: [Bool], pull: Pull) -> Step {
 }
 
 // Puts a value that only rounding keeps from a bound, or from 0, exactly there.
-fn Bounds.snap(self, value: F64, slack: F64) -> F64 {
-  if value.abs() <= slack { return 0.0 }
+fn Bounds.snap(self, value: F64, rounding: F64) -> F64 {
+  // Bounds can be closer together than the rounding. A value at one of them mustn't be taken for 0
+  // or for the other, or a slow actuator would never get going.
+  slack = min(rounding, (@high - @low) / 4.0)
+  if value.abs() <= slack and @low <= 0.0 <= @high { return 0.0 }
   if value <= @low + slack { return @low }
   if value >= @high - slack { return @high }
   value
@@ -77,7 +81,8 @@ pub fn solve(tiers: [Tier], bounds: [Bounds]) -> List<F64>? {
   proved require every tier in tiers { step.has_width(tier, bounds.size) }
   claim if result is some(values) { values.size == bounds.size }
 
-  var point = List.filled(bounds.size, 0.0), places = List.filled(bounds.size, Place.free)
+  var point = bounds.map(Bounds { low, high } => (0.0).clamp(low, high))
+  var places = List.filled(bounds.size, Place.free)
 
   // Rounding can invent a pull that leads back to where it began, so no release is tried twice from
   // the same places.

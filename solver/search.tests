@@ -44,6 +44,38 @@ test "the search finds the point that exact arithmetic does" {
   }
 }
 
+test "the search finds that point too when the bounds leave out 0" {
+  set_time_limit(120s)
+  var rng = random.new(2)
+  for _ in 0..1000 {
+    var puzzle = random_puzzle(edit rng)
+    for i in 0..puzzle.lows.size {
+      shift = rng.below(7) - 3
+      puzzle.lows[i] += shift
+      puzzle.highs[i] += shift
+    }
+
+    expect solve_puzzle(puzzle) is some(point) and near(point, exact.best_point(puzzle))
+  }
+}
+
+test "a variable ends at the bound that it's pulled to, however close together its bounds are" {
+  (low, high) = each((-1e-13, 1e-13), (0.0, 1e-13), (1e-13, 3e-13), (-0.5 - 1e-13, -0.5))
+  goal = each(-1.0, 1.0)
+  tier = [
+    Equation { coefficients: [1.0, 0.0], goal: 1.0 },
+    Equation { coefficients: [0.0, 1.0], goal },
+  ]
+  point = solve([tier], [Bounds { low: -1.0, high: 1.0 }, Bounds { low, high }])
+  expect point == some([1.0, if goal < 0.0 { low } else { high }])
+}
+
+test "a bound that's just short of 0 isn't rounded to it" {
+  equation = Equation { coefficients: [1.0, 0.0], goal: 1.0 }
+  bounds = [Bounds { low: -1.0, high: 1.0 }, Bounds { low: 1e-13, high: 1.0 }]
+  expect solve([[equation]], bounds) == some([1.0, 1e-13])
+}
+
 test "a goal that's too far off for a float ends at the bound" {
   equation = Equation { coefficients: [1e-100], goal: 1e300 }
   expect solve([[equation]], [Bounds { low: -1.0, high: 1.0 }]) == some([1.0])
