@@ -1,0 +1,62 @@
+// How far an actuator's command can move in a step.
+
+import ./rig { Actuator }
+
+// The commands that an actuator may be given, which are all those from `low` to `high`.
+pub data Reach { low: F64, high: F64 }
+
+// Says that a command can move from `from` to `to` in that time, as far as floats can tell.
+pub spec fn keeps_to_rates(actuator: Actuator, from: F64, to: F64, seconds: F64) -> Bool {
+  neutral = actuator.neutral
+  crosses = from < neutral < to or to < neutral < from
+  time_left = if crosses and actuator.slow_down_rate is some(rate) {
+    max(seconds - (neutral - from).abs() / rate, 0.0)
+  } else {
+    seconds
+  }
+
+  slows_in_time = if actuator.slow_down_rate is some(rate) {
+    (if from < neutral { min(to, neutral) <= from + rate * seconds })
+      and (if from > neutral { max(to, neutral) >= from - rate * seconds })
+  }
+
+  speeds_up_in_time = if actuator.speed_up_rate is some(rate) {
+    min(from, neutral) - rate * time_left <= to <= max(from, neutral) + rate * time_left
+  }
+
+  slows_in_time and speeds_up_in_time
+}
+
+// Returns every command within the limits that the actuator can get to in that time.
+pub fn reach(actuator: Actuator, from: F64, seconds: F64) -> Reach {
+  proved require actuator.has_valid_limits() and actuator.has_valid_timing()
+  proved require actuator.low <= from <= actuator.high and 0.0 < seconds <= 1e30
+  claim actuator.low <= result.low <= from <= result.high <= actuator.high
+  claim every to: F64 {
+    (result.low <= to <= result.high)
+      == (actuator.low <= to <= actuator.high and keeps_to_rates(actuator, from, to, seconds))
+  }
+
+  // A fall is a rise in the mirror.
+  low = -rise(actuator, -from, -actuator.neutral, seconds)
+  high = rise(actuator, from, actuator.neutral, seconds)
+  Reach {
+    low: if low > actuator.low { low } else { actuator.low },
+    high: if high < actuator.high { high } else { actuator.high },
+  }
+}
+
+// Returns the highest command that the rates allow, which may be infinite.
+fn rise(actuator: Actuator, from: F64, neutral: F64, seconds: F64) -> F64 {
+  var time_left = seconds
+  if from < neutral and actuator.slow_down_rate is some(rate) {
+    slowed = from + rate * seconds
+    if slowed < neutral { return slowed }
+
+    // Rounding can make the way to neutral seem to take longer than the step.
+    time_left = max(seconds - (neutral - from) / rate, 0.0)
+  }
+
+  rate = actuator.speed_up_rate else return F64.infinity()
+  max(from, neutral) + rate * time_left
+}
