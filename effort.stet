@@ -10,9 +10,10 @@ must not panic
 
 import ./estimator { Estimator, Surprise, initial_uncertainty }
 import ./misfit { Evidence, Misfit }
+import ./motion { Reach }
 import ./priorities
 import ./probing
-import ./rig { Rig, is_in_range, max_strength }
+import ./rig { Rig, is_in_range, max_magnitude, max_strength }
 import ./sharing
 
 pub type Axis = rig.Axis
@@ -28,6 +29,7 @@ pub type Refusal =
   | bad_command(Int)
   | no_such_actuator(Int)
   | bad_strength
+  | bad_seconds
   // The solver's arithmetic overflowed, or it ran out of steps. No input is known to do either.
   | unsolved
 
@@ -40,6 +42,7 @@ Refusal is Shown {
       :bad_command(at) => "the command for actuator {at} is outside its limits"
       :no_such_actuator(at) => "there is no actuator {at}"
       :bad_strength => "a strength has to be from 0 to 2"
+      :bad_seconds => "a step has to last more than 0 seconds, up to 1e30"
       :unsolved => "the solver found no answer"
     }
   }
@@ -64,16 +67,21 @@ pub type Allocator {
   estimator: Estimator,
   misfits: List<Misfit>,
   failed: List<Bool>,
+  last_commands: List<F64>,
   // This only sets the phase of the probing, so it may wrap.
   observations: Int = 0,
 }
   claim @estimator.strengths.size == @rig.actuators.size and @failed.size == @rig.actuators.size
   claim @misfits.size == @rig.actuators.size
+  claim @rig.are_within_limits(@last_commands)
   claim every pub method {
     identical(@rig, old @rig) and identical(@learning, old @learning)
   }
   claim every pub method except [mark_failed, mark_working] { @failed == old @failed }
   claim every pub method except [observe, reset_strength] { identical(@estimator, old @estimator) }
+  claim every pub method except [step, set_commands] {
+    identical(@last_commands, old @last_commands)
+  }
 
 pub fn Allocator.new(
   axes: [Axis],
@@ -97,6 +105,10 @@ pub fn Allocator.new(
     every i: Int { not result.is_failed(i) }
   }
 
+  claim if succeeds {
+    every i, actuator in actuators { identical(result.last_commands()[i], actuator.neutral) }
+  }
+
   if not (0.0 <= learning.drift <= initial_uncertainty) { fail :bad_drift }
   if not (0.0 <= learning.suspect_below <= 1.0) { fail :bad_suspect_below }
   Allocator {
@@ -105,6 +117,7 @@ pub fn Allocator.new(
     estimator: Estimator.new(actuators.size),
     misfits: List.filled(actuators.size, Misfit.new()),
     failed: List.filled(actuators.size, false),
+    last_commands: actuators.map(actuator => actuator.neutral),
   }
 }
 
@@ -116,6 +129,13 @@ pub fn Allocator.strengths(self) -> [F64] {
   claim every strength in result { 0.001 <= strength <= 2.0 }
 
   @estimator.strengths
+}
+
+// Each actuator's command in the latest step, or from `set_commands`. It starts at neutral.
+pub fn Allocator.last_commands(self) -> [F64] {
+  claim @are_within_limits(result)
+
+  @last_commands
 }
 
 // Says whether the actuator is marked as failed.
@@ -153,13 +173,12 @@ pub fn Allocator.suspects(self) -> List<Suspect> {
 
 // Says that there's one command for each actuator, and that it keeps to the actuator's limits.
 pub spec fn Allocator.are_within_limits(self, commands: [F64]) -> Bool {
-  commands.size == @actuators().size
-    and every i, actuator in @actuators() { actuator.low <= commands[i] <= actuator.high }
+  @rig.are_within_limits(commands)
 }
 
 // Returns the commands that come closest to the request, which has a value for each axis. Among
 // those that come equally close, it picks the ones that spread the work most evenly. They're chosen
-// as if each stray effect were 0, but the prediction has every effect.
+// as if each stray effect were 0, but the prediction has every effect. It ignores rates and lags.
 pub fn Allocator.allocate(self, request: [F64]) -> Allocation fails Refusal {
   claim terminates
   claim rig.are_axis_values(request, @rig.axes.size) == (succeeds or fails :unsolved)
@@ -183,24 +202,73 @@ pub fn Allocator.allocate(self, request: [F64]) -> Allocation fails Refusal {
   claim if succeeds { identical(result.suspects, @suspects()) }
 
   // The solver's problem is made from this request, at the estimated strengths.
-  claim before sharing.commands_for(_, wanted, estimates, _) {
+  claim before sharing.commands_for(_, wanted, estimates, _, _) {
     identical(wanted, request) and identical(estimates, @strengths())
   }
 
   // Lower priorities give way first. The prover can't follow a search in floats this far.
   tested claim if succeeds {
-    counted = sharing.without_strays(@rig)
-    every i in 0..@actuators().size {
-      @is_failed(i)
-        or not priorities.could_do_better(counted, @strengths(), request, result.commands, i)
+    @keeps_priorities(request, result.commands, @actuators().map(motion.limits))
+  }
+
+  @allocate_within(request, @actuators().map(motion.limits))
+}
+
+// Allocates as `allocate` does, but among the commands that each actuator can get to from its last
+// one, in the seconds that they'll be in effect. They become the last commands.
+pub fn Allocator.step(edit self, request: [F64], seconds: F64) -> Allocation fails Refusal {
+  claim terminates
+  claim (rig.are_axis_values(request, @rig.axes.size) and 0.0 < seconds <= 1e30)
+    == (succeeds or fails :unsolved)
+  claim if succeeds {
+    identical(@last_commands(), result.commands)
+  } else {
+    identical(self, old self)
+  }
+
+  claim if succeeds { @are_within_limits(result.commands) }
+  claim if succeeds {
+    every i, actuator in @actuators() {
+      if @is_failed(i) {
+        identical(result.commands[i], actuator.neutral)
+      } else {
+        motion.keeps_to_rates(actuator, (old self).last_commands()[i], result.commands[i], seconds)
+      }
     }
   }
 
-  @check_axis_values(request)
-  units = List.filled_by(@failed.size, i => @effort_unit(i))
-  commands = sharing.commands_for(@rig, request, @strengths(), units) else fail :unsolved
-  predicted = @rig.predict(commands, @strengths())
-  Allocation { commands, predicted, unmet: difference(request, predicted), suspects: @suspects() }
+  claim if succeeds {
+    result.unmet.size == request.size
+      and result.predicted.size == request.size
+      and every at, wanted in request { identical(result.unmet[at], wanted - result.predicted[at]) }
+  }
+
+  claim if succeeds {
+    identical(result.predicted, @rig.predict(result.commands, @strengths()))
+  }
+
+  claim if succeeds { identical(result.suspects, @suspects()) }
+  claim before sharing.commands_for(_, wanted, estimates, _, _) {
+    identical(wanted, request) and identical(estimates, (old self).strengths())
+  }
+
+  tested claim if succeeds {
+    @keeps_priorities(request, result.commands, (old self).reaches(seconds))
+  }
+
+  if not (0.0 < seconds <= max_magnitude) { fail :bad_seconds }
+  answer = @allocate_within(request, @reaches(seconds))
+  @last_commands = answer.commands
+  answer
+}
+
+// Says what commands a machine that's already running has settled at.
+pub fn Allocator.set_commands(edit self, commands: [F64]) fails Refusal {
+  claim succeeds == @are_within_limits(commands)
+  claim if succeeds { identical(@last_commands(), commands) } else { identical(self, old self) }
+
+  @check_commands(commands)
+  @last_commands = commands
 }
 
 // Learns from what was measured on each axis while `commands` were in effect. They needn't be the
@@ -287,6 +355,43 @@ pub fn Allocator.reset_strength(edit self, actuator: Int, strength: F64 = 1.0) f
   @check_actuator(actuator)
   if not (0.0 <= strength <= max_strength) { fail :bad_strength }
   @estimator.reset(actuator, strength)
+}
+
+fn Allocator.allocate_within(self, request: [F64], reaches: [Reach]) -> Allocation fails Refusal {
+  proved require motion.are_reaches(reaches, @rig.actuators)
+
+  @check_axis_values(request)
+  units = List.filled_by(@failed.size, i => @effort_unit(i))
+  commands = sharing.commands_for(@rig, request, @strengths(), units, reaches) else fail :unsolved
+  predicted = @rig.predict(commands, @strengths())
+  Allocation { commands, predicted, unmet: difference(request, predicted), suspects: @suspects() }
+}
+
+// Says that no actuator, moved alone, could do noticeably more for the highest axes that it
+// affects.
+spec fn Allocator.keeps_priorities(
+  self,
+  request: [F64],
+  commands: [F64],
+  reaches: [Reach],
+) -> Bool {
+  counted = sharing.without_strays(@rig)
+  every i, reach in reaches {
+    @is_failed(i)
+      or not priorities.could_do_better(counted, @strengths(), request, commands, i, reach)
+  }
+}
+
+// A marked actuator goes to neutral at once, so its rates don't apply.
+fn Allocator.reaches(self, seconds: F64) -> List<Reach> {
+  proved require 0.0 < seconds <= 1e30
+  claim motion.are_reaches(result, @rig.actuators)
+
+  List.filled_by(@failed.size, i => {
+    actuator = @rig.actuators[i]
+    if @failed[i] { return motion.limits(actuator) }
+    motion.reach(actuator, @last_commands[i], seconds)
+  })
 }
 
 // The fraction to forget of what's known of each actuator. The harder one works, the likelier it is

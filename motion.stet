@@ -5,6 +5,16 @@ import ./rig { Actuator }
 // The commands that an actuator may be given, which are all those from `low` to `high`.
 pub data Reach { low: F64, high: F64 }
 
+// The reach of an actuator that takes no time to move.
+pub fn limits(actuator: Actuator) -> Reach { Reach { low: actuator.low, high: actuator.high } }
+
+// Says that each actuator has a reach, which isn't empty and keeps to its limits.
+pub spec fn are_reaches(reaches: [Reach], actuators: [Actuator]) -> Bool {
+  reaches.size == actuators.size and every i, actuator in actuators {
+    actuator.low <= reaches[i].low <= reaches[i].high <= actuator.high
+  }
+}
+
 // Says that a command can move from `from` to `to` in that time, as far as floats can tell.
 pub spec fn keeps_to_rates(actuator: Actuator, from: F64, to: F64, seconds: F64) -> Bool {
   neutral = actuator.neutral

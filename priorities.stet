@@ -1,6 +1,7 @@
 // Orders the axes by priority, and says what it means for commands to respect that order.
 
 import math
+import ./motion { Reach }
 import ./rig { Actuator, Axis, Rig }
 
 // Returns the axes' positions in groups of equal priority, with the highest first.
@@ -54,15 +55,16 @@ fn positions_of(axes: [Axis], priority: Int) -> List<Int> {
   positions
 }
 
-// Says that moving this actuator would lessen the weighted shortfall at the highest priority that
-// it affects, by more than rounding explains. If so, it's idle or serving lower axes at a cost to
-// those.
+// Says that moving this actuator within its reach would lessen the weighted shortfall at the
+// highest priority that it affects, by more than rounding explains. If so, it's idle or serving
+// lower axes at a cost to those.
 pub spec fn could_do_better(
   rig: Rig,
   strengths: [F64],
   request: [F64],
   commands: [F64],
   i: Int,
+  reach: Reach,
 ) -> Bool {
   actuator = rig.actuators[i]
   positions = range_list(0, rig.axes.size)
@@ -75,7 +77,7 @@ pub spec fn could_do_better(
   effects = peers.map(at => rig.axes[at].weight * actuator.effect[at] * strengths[i])
   unmet = peers.map(at => rig.axes[at].weight * (request[at] - predicted[at]))
   ideal = math.dot(effects, unmet) / math.dot(effects, effects)
-  change = ideal.clamp(actuator.low - commands[i], actuator.high - commands[i])
+  change = ideal.clamp(reach.low - commands[i], reach.high - commands[i])
   gain = math.sum_of_pairs(effects, unmet, (effect, short) => {
     effect * change * (2.0 * short - effect * change)
   })
@@ -85,8 +87,8 @@ pub spec fn could_do_better(
   rounding = 1e-200
     + 1e-9 * math.sum_of(peers, at => {
       weight = rig.axes[at].weight
-      reach = math.sum_of(rig.actuators, one => one.effect[at].abs() * (one.high - one.low))
-      (weight * reach) * (weight * (reach + request[at].abs()))
+      range = math.sum_of(rig.actuators, one => one.effect[at].abs() * (one.high - one.low))
+      (weight * range) * (weight * (range + request[at].abs()))
     })
 
   gain > rounding

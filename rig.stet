@@ -153,6 +153,12 @@ pub fn Rig.new(axes: [Axis], actuators: [Actuator]) -> Rig fails SetupError {
   Rig { axes, actuators }
 }
 
+// Says that there's one command for each actuator, and that it keeps to the actuator's limits.
+pub spec fn Rig.are_within_limits(self, commands: [F64]) -> Bool {
+  commands.size == @actuators.size
+    and every i, actuator in @actuators { actuator.low <= commands[i] <= actuator.high }
+}
+
 // The most that an actuator can deliver on an axis, as it was described.
 spec fn Rig.influence(self, actuator: Int, axis: Int) -> F64 {
   @actuators[actuator].effect[axis].abs() * @actuators[actuator].travel()

@@ -4,6 +4,7 @@
 // own. The solver keeps the sum of the efforts' squares small, so a larger unit draws a larger
 // share of the work, and a unit of 0 draws none.
 
+import ./motion { Reach }
 import ./priorities
 import ./rig { Actuator, Rig }
 import ./solver/merging
@@ -15,29 +16,27 @@ import ./solver/step { Tier }
 // above cos(90°) in single precision, which is 4e-8.
 const stray_cutoff = 1e-6
 
-fn effort_bounds(actuator: Actuator, unit: F64) -> Bounds {
+fn effort_bounds(actuator: Actuator, reach: Reach, unit: F64) -> Bounds {
   proved require actuator.has_valid_limits() and unit >= 0.0
+  proved require actuator.low <= reach.low <= reach.high <= actuator.high
 
   if unit == 0.0 { return Bounds { low: 0.0, high: 0.0 } }
   Bounds {
-    low: (actuator.low - actuator.neutral) / unit,
-    high: (actuator.high - actuator.neutral) / unit,
+    low: (reach.low - actuator.neutral) / unit,
+    high: (reach.high - actuator.neutral) / unit,
   }
 }
 
-// Converting an effort rounds, so the limits are applied again here, in the caller's own numbers.
-fn command_for(actuator: Actuator, unit: F64, bounds: Bounds, effort: F64) -> F64 {
-  proved require actuator.low <= actuator.neutral <= actuator.high
-  claim actuator.low <= result <= actuator.high
-  claim if unit == 0.0 { identical(result, actuator.neutral) }
+// Converting an effort rounds, so the reach is applied again here, in the caller's own numbers.
+fn command_for(neutral: F64, reach: Reach, unit: F64, bounds: Bounds, effort: F64) -> F64 {
+  proved require reach.low <= reach.high
+  claim reach.low <= result <= reach.high
+  claim if unit == 0.0 and reach.low <= neutral <= reach.high { identical(result, neutral) }
 
-  if unit == 0.0 or effort == 0.0 { return actuator.neutral }
-  command = actuator.neutral + effort * unit
-  if bounds.low < effort < bounds.high and actuator.low <= command <= actuator.high {
-    return command
-  }
-
-  if effort < 0.0 { actuator.low } else { actuator.high }
+  if (unit == 0.0 or effort == 0.0) and reach.low <= neutral <= reach.high { return neutral }
+  command = neutral + effort * unit
+  if effort <= bounds.low or command < reach.low { return reach.low }
+  if effort < bounds.high and command <= reach.high { command } else { reach.high }
 }
 
 // Says that an actuator's effect on an axis is only rounding error beside another's, as cos(90°)
@@ -103,15 +102,24 @@ fn tiers_for(rig: Rig, request: [F64], strengths: [F64], units: [F64]) -> List<L
   }))
 }
 
-// Returns a command for each actuator, or none if the solver finds no answer.
-pub fn commands_for(rig: Rig, request: [F64], strengths: [F64], units: [F64]) -> List<F64>? {
+// Returns a command within each actuator's reach, or none if the solver finds no answer.
+pub fn commands_for(
+  rig: Rig,
+  request: [F64],
+  strengths: [F64],
+  units: [F64],
+  reaches: [Reach],
+) -> List<F64>? {
   require request.size == rig.axes.size
   require strengths.size == rig.actuators.size, units.size == rig.actuators.size
   proved require every unit in units { unit >= 0.0 }
+  proved require motion.are_reaches(reaches, rig.actuators)
   claim if result is some(commands) {
     commands.size == rig.actuators.size and every i, actuator in rig.actuators {
-      actuator.low <= commands[i] <= actuator.high
-        and (units[i] != 0.0 or identical(commands[i], actuator.neutral))
+      reaches[i].low <= commands[i] <= reaches[i].high
+        and if units[i] == 0.0 and reaches[i].low <= actuator.neutral <= reaches[i].high {
+          identical(commands[i], actuator.neutral)
+        }
     }
   }
 
@@ -119,12 +127,14 @@ pub fn commands_for(rig: Rig, request: [F64], strengths: [F64], units: [F64]) ->
     identical(wanted, request) and identical(estimates, strengths)
   }
 
-  bounds = List.filled_by(units.size, i => effort_bounds(rig.actuators[i], units[i]))
+  bounds = List.filled_by(units.size, i => effort_bounds(rig.actuators[i], reaches[i], units[i]))
   var tiers = List<Tier>()
   for demands in take tiers_for(rig, request, strengths, units) {
     tiers.push(scaling.tier_for(demands, units.size))
   }
 
   efforts = try merging.solve(tiers, bounds)
-  List.filled_by(units.size, i => command_for(rig.actuators[i], units[i], bounds[i], efforts[i]))
+  List.filled_by(units.size, i => {
+    command_for(rig.actuators[i].neutral, reaches[i], units[i], bounds[i], efforts[i])
+  })
 }
