@@ -3,7 +3,10 @@
 import effort { Actuator, Allocator, Axis, Learning }
 import math
 import random
-import ./rigs { allocate_faint, deliver, thruster, wild, without_strays }
+import ./rigs {
+  allocate_faint, deliver, random_between, thruster, time_to_move, travel, wild, with_rates,
+  without_strays,
+}
 
 fn wild_actuators(edit rng: random.Rng, axes: Size, decades: F64) -> List<Actuator> {
   // The travels are as far apart as the effects, in a unit that keeps them under 1e9.
@@ -15,8 +18,8 @@ fn wild_actuators(edit rng: random.Rng, axes: Size, decades: F64) -> List<Actuat
   })
 }
 
-fn exercise(edit rng: random.Rng, decades: F64) {
-  axes = List.filled_by(1 + rng.below(6), _ => {
+fn wild_axes(edit rng: random.Rng, decades: F64) -> List<Axis> {
+  List.filled_by(1 + rng.below(6), _ => {
     weight = wild(edit rng, decades).abs()
     Axis {
       priority: rng.below(3),
@@ -24,7 +27,10 @@ fn exercise(edit rng: random.Rng, decades: F64) {
       weight: if weight > 0.0 { weight } else { 1.0 },
     }
   })
+}
 
+fn exercise(edit rng: random.Rng, decades: F64) {
+  axes = wild_axes(edit rng, decades)
   actuators = wild_actuators(edit rng, axes.size, decades)
   var allocator = Allocator.new(axes, actuators, Learning { drift: [0.0, 0.05, 0.2][rng.below(3)] })
   var truth = List.filled(actuators.size, 1.0)
@@ -51,6 +57,54 @@ fn exercise(edit rng: random.Rng, decades: F64) {
 test "numbers of every allowed size get an answer" (seed: u32) {
   var rng = random.new(seed)
   for decades in [0.0, 2.0, 8.0, 30.0, 160.0, 324.0] { exercise(edit rng, decades) }
+}
+
+// A rate or a time, or else none.
+fn wild_positive(edit rng: random.Rng, decades: F64) -> F64? {
+  value = wild(edit rng, decades).abs()
+  if value > 0.0 { value } else { none }
+}
+
+fn exercise_steps(edit rng: random.Rng, decades: F64) {
+  (axes, has_rates) = (wild_axes(edit rng, decades), rng.chance(0.7))
+  var actuators = wild_actuators(edit rng, axes.size, decades)
+  for edit one in actuators {
+    if has_rates {
+      one = with_rates(one, wild_positive(edit rng, decades), wild_positive(edit rng, decades))
+    }
+  }
+
+  var allocator = Allocator.new(axes, actuators)
+  for _ in 0..20 {
+    chosen = rng.below(actuators.size)
+    match rng.below(8) {
+      0 => allocator.mark_failed(chosen)
+      1 => allocator.mark_working(chosen)
+      2 => allocator.reset_strength(chosen, F64(rng.below(3)))
+      3 => allocator.set_commands(actuators.map(one => random_between(edit rng, one.low, one.high)))
+      else => {}
+    }
+
+    request = axes.map(_ => wild(edit rng, decades))
+    (last, seconds) = (copy allocator.last_commands(), wild_positive(edit rng, decades) else 1.0)
+    answer = allocator.step(request, seconds)
+    expect answer.unmet.all(value => value.is_finite())
+    if not has_rates { expect answer == allocator.allocate(request) }
+
+    for i, one in actuators {
+      if allocator.is_failed(i) { continue }
+
+      // A command may have been rounded to the next float.
+      unrounded = answer.commands[i].nextafter(last[i])
+      expect time_to_move(one, last[i], unrounded) <= seconds * (1.0 + 1e-14)
+    }
+  }
+}
+
+test "steps keep to rates of every allowed size, and without rates are ordinary" (seed: u32) {
+  set_time_limit(120s)
+  var rng = random.new(seed)
+  for decades in [0.0, 2.0, 8.0, 30.0, 160.0, 324.0] { exercise_steps(edit rng, decades) }
 }
 
 fn reach(actuators: [Actuator], at: Int) -> F64 {
@@ -111,6 +165,58 @@ test "the highest axes get whatever can be delivered of them, however uneven the
     }
 
     for at, delivered in deliver(counted, sound, answer.commands) {
+      if axes[at].priority >= lowest {
+        expect (request[at] - delivered).abs() <= 1e-8 * reach(counted, at)
+      }
+    }
+  }
+}
+
+// Returns a command that's at an end of the actuator's reach in a second, or well within it.
+fn reachable(edit rng: random.Rng, one: Actuator, from: F64) -> F64 {
+  var (within, beyond) = (from, [one.low, one.high][rng.below(2)])
+  for _ in 0..60 {
+    middle = (within + beyond) / 2.0
+    if time_to_move(one, from, middle) <= 1.0 { within = middle } else { beyond = middle }
+  }
+
+  random_between(edit rng, min(from, within), max(from, within))
+}
+
+test "in a step, the highest axes get whatever is within reach, however uneven the rig" (
+  seed: u32,
+) {
+  set_time_limit(120s)
+  var rng = random.new(seed)
+  for _ in 0..50 {
+    axes = List.filled_by(1 + rng.below(6), _ => Axis { priority: rng.below(4), noise: 0.1 })
+    var actuators = if rng.chance(0.5) {
+      faint_actuators(edit rng, axes.size)
+    } else {
+      wild_actuators(edit rng, axes.size, 14.0 * rng.float())
+    }
+
+    // A reach is as little as 1e-14 of the travel.
+    decades = [1.0, 4.0, 14.0][rng.below(3)]
+    for edit one in actuators {
+      if travel(one) == 0.0 or rng.chance(0.2) { continue }
+      rates = List.filled_by(2, _ => travel(one) * (10.0).pow(-decades * rng.float()))
+      one = with_rates(one, rates[0], rates[1])
+    }
+
+    var allocator = Allocator.new(axes, actuators)
+    last = actuators.map(one => [0.0, random_between(edit rng, one.low, one.high)][rng.below(2)])
+    allocator.set_commands(last)
+
+    // The axes below `lowest` ask for anything at all.
+    (counted, lowest, sound) = (without_strays(actuators), rng.below(3), actuators.map(_ => 1.0))
+    possible = List.filled_by(last.size, i => reachable(edit rng, actuators[i], last[i]))
+    var request = deliver(counted, sound, possible)
+    for at, one in axes {
+      if one.priority < lowest { request[at] = wild(edit rng, 4.0) }
+    }
+
+    for at, delivered in deliver(counted, sound, allocator.step(request, 1.0).commands) {
       if axes[at].priority >= lowest {
         expect (request[at] - delivered).abs() <= 1e-8 * reach(counted, at)
       }

@@ -1,12 +1,15 @@
-// Compares `allocate` with the exact model, on rigs that have weights, neutrals, uneven limits,
-// marks and learned strengths.
+// Compares `allocate` and `step` with the exact model, on rigs that have weights, neutrals, uneven
+// limits, marks and learned strengths.
 
 import effort { Actuator, Allocator, Axis, Learning }
 import math
 import random
 import ./exact { Puzzle, Wish }
 import ./near { near }
-import ./rigs { allocate_faint, axis, deliver, thruster, wild }
+import ./rigs {
+  allocate_faint, axis, deliver, random_between, thruster, time_to_move, travel, wild,
+  with_random_rates,
+}
 
 // Apart from the strengths, its numbers are small and whole. The model needs that, and it makes
 // ties, repeated rows and answers on a limit common.
@@ -62,10 +65,14 @@ fn Case.allocator(self, learning: Learning) -> Allocator {
 
 fn whole(value: F64) -> Int { value.to_int() else panic("it's small") }
 
-// The model's variables are the commands less their neutrals.
 fn Case.best_commands(self) -> List<F64> {
-  lows = @actuators.map(one => whole(one.low - one.neutral))
-  highs = @actuators.map(one => whole(one.high - one.neutral))
+  @best_within(@actuators.map(one => (one.low, one.high)))
+}
+
+// The model's variables are the commands less their neutrals.
+fn Case.best_within(self, ranges: [(F64, F64)]) -> List<F64> {
+  lows = List.filled_by(ranges.size, i => whole(ranges[i].0 - @actuators[i].neutral))
+  highs = List.filled_by(ranges.size, i => whole(ranges[i].1 - @actuators[i].neutral))
   offsets = exact.best_point(Puzzle {
     wishes: List.filled_by(@axes.size, at => Wish {
       effects: @actuators.map(one => whole(@axes[at].weight * one.effect[at])),
@@ -75,7 +82,7 @@ fn Case.best_commands(self) -> List<F64> {
     lows: List.filled_by(lows.size, i => if @failed[i] { 0 } else { lows[i] }),
     highs: List.filled_by(highs.size, i => if @failed[i] { 0 } else { highs[i] }),
     strengths: @strengths,
-    units: List.filled_by(lows.size, i => max(1, max(-lows[i], highs[i]))),
+    units: @actuators.map(one => max(1, whole(travel(one)))),
   })
 
   List.filled_by(offsets.size, i => @actuators[i].neutral + offsets[i])
@@ -96,6 +103,65 @@ test "the commands are the ones that exact arithmetic finds" (seed: u32) {
     for i, actuator in case.actuators {
       if best[i].is_near(actuator.neutral, 1e-15) { expect answer.commands[i] == actuator.neutral }
     }
+  }
+}
+
+// Tries each whole command within the limits.
+fn whole_reach(one: Actuator, from: F64, seconds: F64) -> (F64, F64) {
+  commands = List.filled_by(whole(one.high - one.low) + 1, k => one.low + F64(k))
+  reached = commands.filter(to => time_to_move(one, from, to) <= seconds)
+  (reached[0], reached[reached.size - 1])
+}
+
+test "a step's commands are the ones that exact arithmetic finds within reach" (seed: u32) {
+  set_time_limit(120s)
+  var rng = random.new(seed)
+  for _ in 0..10 {
+    var case = random_case(edit rng), last = List<F64>()
+    rates: List<F64?> = [none, 1.0, 1.0, 2.0]
+    for edit one in case.actuators {
+      (one.speed_up_rate, one.slow_down_rate) = (rates[rng.below(4)], rates[rng.below(4)])
+
+      // Half a second that's left after slowing down would make a reach that isn't whole.
+      offset = whole(between(edit rng, whole(one.low), whole(one.high)) - one.neutral)
+      last.push(one.neutral + F64(if one.slow_down_rate == 2.0 { offset / 2 * 2 } else { offset }))
+    }
+
+    var allocator = case.allocator(Learning { probing: false })
+    allocator.set_commands(last)
+    seconds = [1.0, 1.0, 2.0][rng.below(3)]
+    reaches = List.filled_by(last.size, i => whole_reach(case.actuators[i], last[i], seconds))
+    best = case.best_within(reaches)
+    commands = allocator.step(case.request, seconds).commands
+    expect near(commands, best, 1e-7)
+    for i, actuator in case.actuators {
+      if best[i].is_near(actuator.neutral, 1e-15) { expect commands[i] == actuator.neutral }
+    }
+  }
+}
+
+test "a step that's repeated arrives at the ordinary commands, and stays there" (seed: u32) {
+  set_time_limit(120s)
+  var rng = random.new(seed)
+  var case = random_case(edit rng)
+  case.actuators = case.actuators.map(one => with_random_rates(edit rng, one))
+  var allocator = case.allocator(Learning { probing: rng.chance(0.5) })
+  allocator.set_commands(case.actuators.map(one => random_between(edit rng, one.low, one.high)))
+
+  // This sets the probing going, and changes no estimate.
+  for _ in 0..rng.below(20) {
+    _ = allocator.observe(case.actuators.map(one => one.neutral), case.axes.map(_ => 0.0))
+  }
+
+  ordinary = allocator.allocate(case.request).commands
+  var steps = 1
+  while not near(allocator.step(case.request, 1.0).commands, ordinary, 1e-7) {
+    steps += 1
+    expect steps < 200
+  }
+
+  for _ in 0..5 {
+    expect near(allocator.step(case.request, 1.0).commands, ordinary, 1e-7)
   }
 }
 

@@ -43,7 +43,31 @@ pub fn random_actuators(edit rng: random.Rng, axes: Size, count: Size) -> List<A
   })
 }
 
-fn travel(one: Actuator) -> F64 { max(one.high - one.neutral, one.neutral - one.low) }
+pub fn travel(one: Actuator) -> F64 { max(one.high - one.neutral, one.neutral - one.low) }
+
+// Returns either end, or a number between them.
+pub fn random_between(edit rng: random.Rng, low: F64, high: F64) -> F64 {
+  [low, high, min(low + rng.float() * (high - low), high)][rng.below(3)]
+}
+
+// Each rate is either left out, or covers from 0.1 to 0.6 of the travel in a second.
+pub fn with_random_rates(edit rng: random.Rng, one: Actuator) -> Actuator {
+  rates: List<F64?> = List.filled_by(2, _ => {
+    if rng.chance(0.25) or travel(one) == 0.0 { return none }
+    some((0.1 + 0.5 * rng.float()) * travel(one))
+  })
+
+  with_rates(one, rates[0], rates[1])
+}
+
+// The least time in which a command can get from one value to another.
+pub fn time_to_move(one: Actuator, from: F64, to: F64) -> F64 {
+  (start, end) = ((from - one.neutral).abs(), (to - one.neutral).abs())
+  crosses = (from < one.neutral) != (to < one.neutral)
+  nearest = if crosses { 0.0 } else { min(start, end) }
+  (start - nearest) / (one.slow_down_rate else F64.infinity())
+    + (end - nearest) / (one.speed_up_rate else F64.infinity())
+}
 
 // The size under which an actuator's effect on an axis is stray.
 pub fn stray_below(actuators: [Actuator], i: Int, at: Int) -> F64 {

@@ -3,7 +3,7 @@
 import effort { Actuator, Allocator }
 import random
 import ./near { near }
-import ./rigs { axis, stray_below, thruster, wild, without_strays }
+import ./rigs { axis, stray_below, thruster, wild, with_random_rates, without_strays }
 
 // Heave is the first axis, and outranks surge.
 fn diver(thrusters: [Actuator]) -> Allocator { Allocator.new([axis(2), axis(1)], thrusters) }
@@ -83,7 +83,8 @@ test "stray effects in place of zeros change no command, whatever is weak or mar
   for _ in 0..10 {
     decades = 8.0 * rng.float()
     axes = List.filled_by(1 + rng.below(5), _ => axis(rng.below(4)))
-    actuators = uneven_actuators(edit rng, axes.size, decades)
+    actuators =
+      uneven_actuators(edit rng, axes.size, decades).map(one => with_random_rates(edit rng, one))
     var with_strays = copy actuators
     for i, one in actuators {
       for at, effect in one.effect {
@@ -111,6 +112,7 @@ test "stray effects in place of zeros change no command, whatever is weak or mar
 
       request = axes.map(_ => wild(edit rng, 2.0 * decades + 1.0))
       expect dusty.allocate(request).commands == clean.allocate(request).commands
+      expect dusty.step(request, 1.0).commands == clean.step(request, 1.0).commands
     }
   }
 }
