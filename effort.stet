@@ -252,12 +252,29 @@ pub fn Allocator.step(edit self, request: [F64], seconds: F64) -> Allocation fai
     identical(wanted, request) and identical(estimates, (old self).strengths())
   }
 
+  // With no rates it gives the ordinary commands, and once it has got to those, it stays there.
+  claim if succeeds {
+    ordinary = (old self).allocate(request).commands
+    is_unrestricted = every actuator in @actuators() {
+      actuator.speed_up_rate is none and actuator.slow_down_rate is none
+    }
+
+    if is_unrestricted or (old self).last_commands() == ordinary {
+      identical(result.commands, ordinary)
+    }
+  }
+
   tested claim if succeeds {
     @keeps_priorities(request, result.commands, (old self).reaches(seconds))
   }
 
   if not (0.0 < seconds <= max_magnitude) { fail :bad_seconds }
-  answer = @allocate_within(request, @reaches(seconds))
+  reaches = @reaches(seconds)
+
+  // The ordinary commands are the best of all, so they stand if they're within reach. A search in
+  // narrower bounds rounds differently, and could walk a faint actuator away from them.
+  var answer = @allocate(request)
+  if not motion.is_within(answer.commands, reaches) { answer = @allocate_within(request, reaches) }
   @last_commands = answer.commands
   answer
 }

@@ -15,6 +15,12 @@ pub spec fn are_reaches(reaches: [Reach], actuators: [Actuator]) -> Bool {
   }
 }
 
+pub fn is_within(commands: [F64], reaches: [Reach]) -> Bool {
+  require commands.size == reaches.size
+
+  every i, reach in reaches { reach.low <= commands[i] <= reach.high }
+}
+
 // Says that a command can move from `from` to `to` in that time, as far as floats can tell.
 pub spec fn keeps_to_rates(actuator: Actuator, from: F64, to: F64, seconds: F64) -> Bool {
   neutral = actuator.neutral

@@ -105,3 +105,14 @@ test "an actuator gets going, however small a part of its travel it covers in a 
   for _ in 0..500 { _ = allocator.step([0.5, wanted], 0.001) }
   expect near(allocator.last_commands(), [0.5, wanted / 2.0])
 }
+
+test "an actuator whose work is close to rounding error stays at its ordinary command" {
+  faint = with_rates(Actuator { effect: [1e-5], low: -1e-5, high: 1e-5 }, 1e-7, 1e-7)
+  var allocator = Allocator.new([axis(1)], [thruster([1.0]), faint])
+  request = [1.0 + 0.5e-10]
+  ordinary = allocator.allocate(request).commands
+  expect near(ordinary, [1.0, 0.5e-5], 1e-10)
+
+  allocator.set_commands(ordinary)
+  for _ in 0..20 { expect allocator.step(request, 1.0).commands == ordinary }
+}
