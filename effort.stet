@@ -68,19 +68,20 @@ pub type Allocator {
   misfits: List<Misfit>,
   failed: List<Bool>,
   last_commands: List<F64>,
+  outputs: List<F64>,
   // This only sets the phase of the probing, so it may wrap.
   observations: Int = 0,
 }
   claim @estimator.strengths.size == @rig.actuators.size and @failed.size == @rig.actuators.size
   claim @misfits.size == @rig.actuators.size
-  claim @rig.are_within_limits(@last_commands)
+  claim @rig.are_within_limits(@last_commands) and @rig.are_within_limits(@outputs)
   claim every pub method {
     identical(@rig, old @rig) and identical(@learning, old @learning)
   }
   claim every pub method except [mark_failed, mark_working] { @failed == old @failed }
   claim every pub method except [observe, reset_strength] { identical(@estimator, old @estimator) }
   claim every pub method except [step, set_commands] {
-    identical(@last_commands, old @last_commands)
+    identical(@last_commands, old @last_commands) and identical(@outputs, old @outputs)
   }
 
 pub fn Allocator.new(
@@ -109,6 +110,8 @@ pub fn Allocator.new(
     every i, actuator in actuators { identical(result.last_commands()[i], actuator.neutral) }
   }
 
+  claim if succeeds { identical(result.outputs(), result.last_commands()) }
+
   if not (0.0 <= learning.drift <= initial_uncertainty) { fail :bad_drift }
   if not (0.0 <= learning.suspect_below <= 1.0) { fail :bad_suspect_below }
   Allocator {
@@ -118,6 +121,7 @@ pub fn Allocator.new(
     misfits: List.filled(actuators.size, Misfit.new()),
     failed: List.filled(actuators.size, false),
     last_commands: actuators.map(actuator => actuator.neutral),
+    outputs: actuators.map(actuator => actuator.neutral),
   }
 }
 
@@ -136,6 +140,13 @@ pub fn Allocator.last_commands(self) -> [F64] {
   claim @are_within_limits(result)
 
   @last_commands
+}
+
+// The command that each actuator is really acting at, which lags behind its last command.
+pub fn Allocator.outputs(self) -> [F64] {
+  claim @are_within_limits(result)
+
+  @outputs
 }
 
 // Says whether the actuator is marked as failed.
@@ -215,7 +226,8 @@ pub fn Allocator.allocate(self, request: [F64]) -> Allocation fails Refusal {
 }
 
 // Allocates as `allocate` does, but among the commands that each actuator can get to from its last
-// one, in the seconds that they'll be in effect. They become the last commands.
+// one, in the seconds that they'll be in effect. They become the last commands, and the outputs
+// move on to where they'll be at the end of that time.
 pub fn Allocator.step(edit self, request: [F64], seconds: F64) -> Allocation fails Refusal {
   claim terminates
   claim (rig.are_axis_values(request, @rig.axes.size) and 0.0 < seconds <= 1e30)
@@ -252,6 +264,13 @@ pub fn Allocator.step(edit self, request: [F64], seconds: F64) -> Allocation fai
     identical(wanted, request) and identical(estimates, (old self).strengths())
   }
 
+  claim if succeeds {
+    every i, actuator in @actuators() {
+      before = (old self).outputs()[i]
+      identical(@outputs()[i], motion.follow(before, result.commands[i], actuator.lag, seconds))
+    }
+  }
+
   // With no rates it gives the ordinary commands, and once it has got to those, it stays there.
   claim if succeeds {
     ordinary = (old self).allocate(request).commands
@@ -276,16 +295,25 @@ pub fn Allocator.step(edit self, request: [F64], seconds: F64) -> Allocation fai
   var answer = @allocate(request)
   if not motion.is_within(answer.commands, reaches) { answer = @allocate_within(request, reaches) }
   @last_commands = answer.commands
+  @outputs = List.filled_by(@outputs.size, i => {
+    motion.follow(@outputs[i], answer.commands[i], @rig.actuators[i].lag, seconds)
+  })
+
   answer
 }
 
-// Says what commands a machine that's already running has settled at.
+// Sets both the last commands and the outputs, for a machine that's already running.
 pub fn Allocator.set_commands(edit self, commands: [F64]) fails Refusal {
   claim succeeds == @are_within_limits(commands)
-  claim if succeeds { identical(@last_commands(), commands) } else { identical(self, old self) }
+  claim if succeeds {
+    identical(@last_commands(), commands) and identical(@outputs(), commands)
+  } else {
+    identical(self, old self)
+  }
 
   @check_commands(commands)
   @last_commands = commands
+  @outputs = commands
 }
 
 // Learns from what was measured on each axis while `commands` were in effect. They needn't be the

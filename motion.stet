@@ -1,4 +1,4 @@
-// How far an actuator's command can move in a step.
+// How far an actuator's command can move in a step, and how its output follows.
 
 import ./rig { Actuator }
 
@@ -75,4 +75,23 @@ fn rise(actuator: Actuator, from: F64, neutral: F64, seconds: F64) -> F64 {
 
   rate = actuator.speed_up_rate else return F64.infinity()
   max(from, neutral) + rate * time_left
+}
+
+// Returns the output after it has followed the command for that long.
+pub fn follow(output: F64, command: F64, lag: F64, seconds: F64) -> F64 {
+  claim if lag == 0.0 { identical(result, command) }
+  claim if output <= command { output <= result <= command }
+  claim if command <= output { command <= result <= output }
+
+  if lag == 0.0 { return command }
+
+  // It's measured from the end that it'll be nearer to, so that rounding doesn't swamp the gap.
+  moved = if seconds < lag {
+    output - (-seconds / lag).expm1() * (command - output)
+  } else {
+    command - (-seconds / lag).exp() * (command - output)
+  }
+
+  // No input is known to round past either end, but that isn't proved, and one may be a limit.
+  if min(output, command) <= moved <= max(output, command) { moved } else { command }
 }

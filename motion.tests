@@ -50,3 +50,16 @@ test "two steps reach as far as one that's as long as both" (seed: u32) {
   ends = [reach(actuator, part.low, second).low, reach(actuator, part.high, second).high]
   expect near(ends, [whole.low, whole.high])
 }
+
+test "an output closes the same fraction of its distance from either side" {
+  expect near([follow(1.0, 3.0, 2.0, 2.0), follow(3.0, 1.0, 2.0, 2.0)], [2.264241, 1.735759], 1e-6)
+  expect near([follow(1.0, 3.0, 2.0, 1.0), follow(3.0, 1.0, 2.0, 1.0)], [1.786939, 2.213061], 1e-6)
+}
+
+test "an output arrives exactly if it has no lag, or time enough" {
+  expect follow(each(-0.7, 1e8), 0.1, each(0.0, -0.0, 5e-324), 1.0) == 0.1
+}
+
+test "an output still moves in a step that's far shorter than its lag" {
+  expect follow(0.0, 1.0, 1e30, 1.0).is_near(1e-30, 1e-45)
+}

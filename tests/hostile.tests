@@ -69,6 +69,7 @@ fn exercise_steps(edit rng: random.Rng, decades: F64) {
   (axes, has_rates) = (wild_axes(edit rng, decades), rng.chance(0.7))
   var actuators = wild_actuators(edit rng, axes.size, decades)
   for edit one in actuators {
+    one.lag = wild(edit rng, decades).abs()
     if has_rates {
       one = with_rates(one, wild_positive(edit rng, decades), wild_positive(edit rng, decades))
     }
