@@ -79,7 +79,9 @@ pub type Allocator {
     identical(@rig, old @rig) and identical(@learning, old @learning)
   }
   claim every pub method except [mark_failed, mark_working] { @failed == old @failed }
-  claim every pub method except [observe, reset_strength] { identical(@estimator, old @estimator) }
+  claim every pub method except [observe, observe_step, reset_strength] {
+    identical(@estimator, old @estimator)
+  }
   claim every pub method except [step, set_commands] {
     identical(@last_commands, old @last_commands) and identical(@outputs, old @outputs)
   }
@@ -337,31 +339,28 @@ pub fn Allocator.observe(edit self, commands: [F64], measured: [F64]) -> List<F6
   }
 
   @check_commands(commands)
-  @check_axis_values(measured)
-  predicted = @rig.predict(commands, @strengths())
-  is_used = List.filled_by(commands.size, i => {
-    not @failed[i] and commands[i] != @rig.actuators[i].neutral
-  })
+  @learn(commands, commands, measured)
+}
 
-  is_stale = List.filled_by(commands.size, i => is_used[i] and @misfits[i].is_alarming())
-  if is_stale.has(true) { @estimator.forget(@staleness(commands, is_stale)) }
-
-  var evidence = List.filled(commands.size, Evidence.new())
-  for at, axis in @rig.axes {
-    contributions = @rig.contributions(at, commands)
-    Surprise { amount, expected } =
-      @estimator.update(contributions, measured[at], axis.noise, is_used) else continue
-    for i, contribution in contributions {
-      evidence[i].add(contribution / expected, amount / expected)
+// Learns from what was measured on each axis at the end of the latest step. Returns the
+// measurements less what the outputs should have delivered.
+pub fn Allocator.observe_step(edit self, measured: [F64]) -> List<F64> fails Refusal {
+  claim terminates
+  claim succeeds == rig.are_axis_values(measured, @rig.axes.size)
+  claim if succeeds {
+    result.size == measured.size and every at, value in measured {
+      identical(result[at], value - @rig.predict(@outputs(), (old self).strengths())[at])
     }
   }
 
-  for i, used in is_used {
-    if used { @misfits[i].record(evidence[i]) }
+  claim if fails { identical(self, old self) }
+  claim every i, actuator in @actuators() {
+    if @last_commands()[i] == actuator.neutral or @is_failed(i) {
+      identical(@strengths()[i], (old self).strengths()[i])
+    }
   }
 
-  @observations = @observations +% 1
-  difference(measured, predicted)
+  @learn(@last_commands, @outputs, measured)
 }
 
 // Gives the actuator its neutral value from now on, and its share to the rest.
@@ -439,17 +438,49 @@ fn Allocator.reaches(self, seconds: F64) -> List<Reach> {
   })
 }
 
+// The commands say which actuators are in use, and the outputs say what they deliver.
+fn Allocator.learn(edit self, commands: [F64], outputs: [F64], measured: [F64]) -> List<F64>
+    fails Refusal {
+  require commands.size == @rig.actuators.size, outputs.size == commands.size
+
+  @check_axis_values(measured)
+  predicted = @rig.predict(outputs, @strengths())
+  is_used = List.filled_by(commands.size, i => {
+    not @failed[i] and commands[i] != @rig.actuators[i].neutral
+  })
+
+  is_stale = List.filled_by(commands.size, i => is_used[i] and @misfits[i].is_alarming())
+  if is_stale.has(true) { @estimator.forget(@staleness(outputs, is_stale)) }
+
+  var evidence = List.filled(commands.size, Evidence.new())
+  for at, axis in @rig.axes {
+    contributions = @rig.contributions(at, outputs)
+    Surprise { amount, expected } =
+      @estimator.update(contributions, measured[at], axis.noise, is_used) else continue
+    for i, contribution in contributions {
+      evidence[i].add(contribution / expected, amount / expected)
+    }
+  }
+
+  for i, used in is_used {
+    if used { @misfits[i].record(evidence[i]) }
+  }
+
+  @observations = @observations +% 1
+  difference(measured, predicted)
+}
+
 // The fraction to forget of what's known of each actuator. The harder one works, the likelier it is
 // to be behind a misfit.
-fn Allocator.staleness(self, commands: [F64], is_stale: [Bool]) -> List<F64> {
-  require commands.size == @rig.actuators.size, is_stale.size == commands.size
-  claim result.size == commands.size and every i, stale in is_stale { stale or result[i] == 0.0 }
+fn Allocator.staleness(self, outputs: [F64], is_stale: [Bool]) -> List<F64> {
+  require outputs.size == @rig.actuators.size, is_stale.size == outputs.size
+  claim result.size == outputs.size and every i, stale in is_stale { stale or result[i] == 0.0 }
 
   rate = (@learning.drift / initial_uncertainty).powi(2)
-  List.filled_by(commands.size, i => {
+  List.filled_by(outputs.size, i => {
     if not is_stale[i] { return 0.0 }
     actuator = @rig.actuators[i]
-    rate * ((commands[i] - actuator.neutral).abs() / actuator.travel())
+    rate * ((outputs[i] - actuator.neutral).abs() / actuator.travel())
   })
 }
 

@@ -94,6 +94,8 @@ test "a bad call is refused, and the steps carry on as if it hadn't been made" {
   expect allocator.step([], 1.0) fails :wrong_axis_count
   expect allocator.set_commands([0.0]) fails :wrong_command_count
   expect allocator.set_commands([0.0, each(1.5, F64.nan())]) fails :bad_command(1)
+  expect allocator.observe_step([1.0, 2.0]) fails :wrong_axis_count
+  expect allocator.observe_step([F64.nan()]) fails :bad_value(0)
   expect near(allocator.last_commands(), [0.1, 0.7]) and near(allocator.outputs(), [0.1, 0.7])
   expect near(allocator.step([8.0], 1.0).commands, [0.2, 0.6])
 }
