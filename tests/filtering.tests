@@ -5,7 +5,7 @@ import effort { Actuator, Allocator, Axis, Learning, Suspect }
 import math
 import random
 import ./near { near }
-import ./rigs { axis, deliver, random_actuators }
+import ./rigs { axis, deliver, random_actuators, with_random_rates }
 
 type Matrix = List<List<F64>>
 
@@ -98,11 +98,15 @@ fn Filter.measure(
   (surprise / expected.sqrt(), h.map(value => value / expected.sqrt()))
 }
 
-fn Filter.observe(edit self, commands: [F64], measured: [F64]) {
-  offsets = List.filled_by(commands.size, i => commands[i] - @actuators[i].neutral)
+fn Filter.observe(edit self, commands: [F64], outputs: [F64], measured: [F64]) {
+  offsets = List.filled_by(commands.size, i => outputs[i] - @actuators[i].neutral)
   efforts = List.filled_by(commands.size, i => {
     Actuator { low, high, neutral, .. } = @actuators[i]
-    if @failed[i] { 0.0 } else { offsets[i].abs() / max(high - neutral, neutral - low) }
+    if @failed[i] or commands[i] == neutral {
+      0.0
+    } else {
+      offsets[i].abs() / max(high - neutral, neutral - low)
+    }
   })
 
   @let_drift(List.filled_by(efforts.size, i => {
@@ -128,14 +132,20 @@ fn random_command(edit rng: random.Rng, actuator: Actuator) -> F64 {
   actuator.low + 0.999 * rng.float() * (actuator.high - actuator.low)
 }
 
-test "an allocator learns what a plain filter does" (seed: u32) {
+fn expect_same_learning(seed: u32, uses_steps: Bool) {
   var rng = random.new(seed)
   axes = List.filled_by(1 + rng.below(3), _ => axis(rng.below(2), 0.05 + rng.float()))
-  actuators = random_actuators(edit rng, axes.size, 1 + rng.below(5))
+  var actuators = random_actuators(edit rng, axes.size, 1 + rng.below(5))
+  if uses_steps {
+    for edit one in actuators {
+      one = Actuator { ..with_random_rates(edit rng, one), lag: [0.0, 0.3, 3.0][rng.below(3)] }
+    }
+  }
+
   learning = Learning { drift: [0.0, 0.01, 0.05, 0.15][rng.below(4)], suspect_below: 1.0 }
   var allocator = Allocator.new(axes, actuators, learning)
   var filter = Filter.new(axes, actuators, learning.drift)
-  var truth = actuators.map(_ => rng.float())
+  var truth = actuators.map(_ => rng.float()), outputs = actuators.map(one => one.neutral)
 
   for _ in 0..100 {
     chosen = rng.below(actuators.size)
@@ -157,18 +167,45 @@ test "an allocator learns what a plain filter does" (seed: u32) {
       else => {}
     }
 
-    commands = actuators.map(actuator => random_command(edit rng, actuator))
-    var measured = deliver(actuators, truth, commands)
+    var commands = actuators.map(actuator => random_command(edit rng, actuator))
+    if uses_steps {
+      seconds = 0.1 + rng.float()
+      commands = allocator.step(deliver(actuators, filter.reported(), commands), seconds).commands
+      for i, one in actuators {
+        outputs[i] += (1.0 - (-seconds / one.lag).exp()) * (commands[i] - outputs[i])
+      }
+
+      expect near(allocator.outputs(), outputs, 1e-12)
+    } else {
+      outputs = copy commands
+    }
+
+    var measured = deliver(actuators, truth, outputs)
     for at, one in axes { measured[at] += one.noise * rng.normal() }
 
-    predicted = deliver(actuators, filter.reported(), commands)
+    predicted = deliver(actuators, filter.reported(), outputs)
     surprises = List.filled_by(axes.size, at => measured[at] - predicted[at])
-    expect near(allocator.observe(commands, measured), surprises, 1e-6)
+    returned = if uses_steps {
+      allocator.observe_step(measured)
+    } else {
+      allocator.observe(commands, measured)
+    }
 
-    filter.observe(commands, measured)
+    expect near(returned, surprises, 1e-6)
+
+    filter.observe(commands, outputs, measured)
     expect near(allocator.strengths(), filter.reported(), 1e-7)
     for Suspect { actuator, uncertainty, .. } in allocator.suspects() {
       expect uncertainty.is_near(filter.covariance[actuator][actuator].sqrt(), 1e-7)
     }
   }
+}
+
+test "an allocator learns what a plain filter does" (seed: u32) {
+  expect_same_learning(seed, false)
+}
+
+test "from steps with lags, it learns what a plain filter does from the outputs" (seed: u32) {
+  set_time_limit(120s)
+  expect_same_learning(seed, true)
 }

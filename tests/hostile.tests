@@ -91,6 +91,8 @@ fn exercise_steps(edit rng: random.Rng, decades: F64) {
     answer = allocator.step(request, seconds)
     expect answer.unmet.all(value => value.is_finite())
     if not has_rates { expect answer == allocator.allocate(request) }
+    expect allocator.observe_step(axes.map(_ => wild(edit rng, decades)))
+      .all(value => value.is_finite())
 
     for i, one in actuators {
       if allocator.is_failed(i) { continue }

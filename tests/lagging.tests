@@ -1,7 +1,7 @@
 import effort { Actuator, Allocator, Learning }
 import random
 import ./near { near }
-import ./rigs { axis, deliver, fans, random_actuators, with_random_rates }
+import ./rigs { axis, deliver, fans, random_actuators, with_random_rates, with_rates }
 
 fn lagging_fans(count: Size, lag: F64) -> Allocator {
   Allocator.new([axis(1)], fans(count).map(fan => Actuator { ..fan, lag }))
@@ -80,6 +80,35 @@ test "a sound fan that lags keeps its estimate in steps, and loses it in ordinar
 
 test "a fan that lags is suspected within 30 steps of dying" {
   expect estimates_while_switching(true, 100)[129] < 0.5
+}
+
+test "of eight thrusters that ramp and lag by three cycles, only a dead one is suspected" {
+  set_time_limit(120s)
+  var rng = random.new(each(0..4))
+  thrusters = List.filled_by(8, _ => {
+    effect = List.filled_by(6, _ => 10.0 * rng.normal())
+    with_rates(Actuator { effect, low: -0.8, high: 1.0, lag: 0.3 }, 2.0, 4.0)
+  })
+
+  var allocator = Allocator.new(List.filled_by(6, at => axis(at / 2)), thrusters)
+  var truth = List.filled(8, 1.0), outputs = List.filled(8, 0.0), request = List<F64>()
+  for cycle in 0..600 {
+    if cycle % 5 == 0 { request = List.filled_by(6, _ => 10.0 * rng.normal()) }
+    if cycle == 300 { truth[2] = 0.0 }
+    answer = allocator.step(request, 0.1)
+    if cycle < 300 { expect answer.suspects.is_empty() }
+
+    for i, command in answer.commands {
+      outputs[i] = command + (outputs[i] - command) * (-1.0 / 3.0).exp()
+    }
+
+    _ = allocator.observe_step(
+      deliver(thrusters, truth, outputs).map(value => value + 0.1 * rng.normal())
+    )
+  }
+
+  expect allocator.suspects().map(suspect => suspect.actuator) == [2]
+  expect near(allocator.strengths(), truth, 0.05)
 }
 
 test "with no lags, observing a step is an ordinary observation of its commands" (seed: u32) {
