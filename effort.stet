@@ -403,6 +403,9 @@ pub fn Allocator.reset_strength(edit self, actuator: Int, strength: F64 = 1.0) f
 
 fn Allocator.allocate_within(self, request: [F64], reaches: [Reach]) -> Allocation fails Refusal {
   proved require motion.are_reaches(reaches, @rig.actuators)
+  claim if succeeds {
+    result.commands.size == reaches.size and motion.is_within(result.commands, reaches)
+  }
 
   @check_axis_values(request)
   units = List.filled_by(@failed.size, i => @effort_unit(i))
@@ -430,6 +433,16 @@ spec fn Allocator.keeps_priorities(
 fn Allocator.reaches(self, seconds: F64) -> List<Reach> {
   proved require 0.0 < seconds <= 1e30
   claim motion.are_reaches(result, @rig.actuators)
+  claim every i, actuator in @rig.actuators {
+    identical(
+      result[i],
+      if @failed[i] {
+        motion.limits(actuator)
+      } else {
+        motion.reach(actuator, @last_commands[i], seconds)
+      },
+    )
+  }
 
   List.filled_by(@failed.size, i => {
     actuator = @rig.actuators[i]

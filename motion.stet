@@ -53,28 +53,50 @@ pub fn reach(actuator: Actuator, from: F64, seconds: F64) -> Reach {
       == (actuator.low <= to <= actuator.high and keeps_to_rates(actuator, from, to, seconds))
   }
 
-  // A fall is a rise in the mirror.
-  low = -rise(actuator, -from, -actuator.neutral, seconds)
-  high = rise(actuator, from, actuator.neutral, seconds)
+  // However it passes neutral, it never jumps by more than its faster rate allows. The prover
+  // can't bound the rounding over rates of every size.
+  tested claim if actuator.speed_up_rate is some(up) and actuator.slow_down_rate is some(down) {
+    jump = max(up, down) * seconds
+    rounding = 1e-14 * (jump + from.abs()) + 1e-200
+    result.high - from <= jump + rounding and from - result.low <= jump + rounding
+  }
+
+  (low, high) = (lowest(actuator, from, seconds), highest(actuator, from, seconds))
   Reach {
     low: if low > actuator.low { low } else { actuator.low },
     high: if high < actuator.high { high } else { actuator.high },
   }
 }
 
-// Returns the highest command that the rates allow, which may be infinite.
-fn rise(actuator: Actuator, from: F64, neutral: F64, seconds: F64) -> F64 {
+// Returns the lowest command that the rates allow, which may be infinite.
+fn lowest(actuator: Actuator, from: F64, seconds: F64) -> F64 {
   var time_left = seconds
-  if from < neutral and actuator.slow_down_rate is some(rate) {
-    slowed = from + rate * seconds
-    if slowed < neutral { return slowed }
+  if from > actuator.neutral and actuator.slow_down_rate is some(rate) {
+    slowed = from - rate * seconds
+    if slowed > actuator.neutral { return slowed }
+    time_left = time_after(actuator.neutral - from, rate, seconds)
+  }
 
-    // Rounding can make the way to neutral seem to take longer than the step.
-    time_left = max(seconds - (neutral - from) / rate, 0.0)
+  rate = actuator.speed_up_rate else return -F64.infinity()
+  min(from, actuator.neutral) - rate * time_left
+}
+
+// The same for the highest.
+fn highest(actuator: Actuator, from: F64, seconds: F64) -> F64 {
+  var time_left = seconds
+  if from < actuator.neutral and actuator.slow_down_rate is some(rate) {
+    slowed = from + rate * seconds
+    if slowed < actuator.neutral { return slowed }
+    time_left = time_after(actuator.neutral - from, rate, seconds)
   }
 
   rate = actuator.speed_up_rate else return F64.infinity()
-  max(from, neutral) + rate * time_left
+  max(from, actuator.neutral) + rate * time_left
+}
+
+// The time that's left after a move that fits in the step. Rounding can make it seem not to.
+fn time_after(change: F64, rate: F64, seconds: F64) -> F64 {
+  max(seconds - change.abs() / rate, 0.0)
 }
 
 // Returns the output after it has followed the command for that long.
