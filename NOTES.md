@@ -5,6 +5,7 @@
 - **Can two axes have the same priority?** Yes. They share a shortfall by weighted least squares.
 - **What counts as unused?** An actuator whose command is exactly its neutral value, or that is marked as failed. After a step that's its last command, even while its output runs down.
 - **With no speed-up rate, can an actuator that takes the whole step to slow down to neutral also cross it?** Yes, as far as its limit, since speeding up takes it no time. So at that tie, rounding can decide whether it crosses in this step or the next.
+- **Does rule 13 cover commands that the solver can barely tell apart?** Only in what they deliver. When a request is at the very edge of what's possible, an actuator with about 1e-10 of another's influence, or a chain of two at 1e-6, can stop short of its ordinary command or sway near it. That changes an axis by about 1e-11 of its range, though a lower axis can gain or lose more by it.
 
 ## Rules that must always hold
 1. No actuator is ever told to go past its limits.

@@ -36,6 +36,36 @@ fn main() {
 
 demo/main.stet follows a vehicle that loses a thruster. Run it with `stet build demo/main.stet -o tmp/demo && tmp/demo`.
 
+## Actuators that take time to move
+Real drives ramp, and thrust lags behind its command. Describe that with rates and a lag, and use `step` and `observe_step` in place of `allocate` and `observe`.
+
+```stet
+import control/effort { Actuator, Allocator, Axis }
+
+fn main() {
+  // The first thruster takes 2 s to get to full thrust, and 1 s to stop. Both lag by 0.3 s.
+  quick = Actuator { effect: [10.0], low: -1.0, high: 1.0, lag: 0.3 }
+  slow = Actuator { ..quick, speed_up_rate: 0.5, slow_down_rate: 1.0 }
+  var allocator = Allocator.new([Axis { priority: 1, noise: 0.1 }], [slow, quick])
+
+  var thrust = 0.0
+  for _ in 0..10 {
+    commands = allocator.step([8.0], 0.1).commands
+    Console.print("{commands.map(command => command.round_to(2))}")  // [0.05, 0.75] to [0.4, 0.4]
+
+    // Send the commands, wait for 0.1 s, and read the sensors. Here, both thrusters are sound.
+    thrust += (1.0 - (-0.1 / 0.3).exp()) * (10.0 * (commands[0] + commands[1]) - thrust)
+    _ = allocator.observe_step([thrust])
+  }
+}
+```
+
+- **Rates** are in command units per second. `speed_up_rate` is for moving away from neutral, `slow_down_rate` is for moving toward it, and one that's left out restricts nothing.
+- **An actuator's reach** is every command within its limits that it can get to from its last one, in the step's seconds. To cross neutral, it slows down first, and speeds up in the time that's left. Commands are chosen within the reaches by the same rules as in `allocate`, so don't clip them afterward.
+- **A marked actuator** gets neutral at once, whatever its rates, and ramps from its last command when it's put back.
+- **An output** is the command that an actuator is really acting at. In each step, it closes the fraction `1 - exp(-seconds / lag)` of its distance to the command. Lag changes no command, and `predicted` and `unmet` are about the commands.
+- **`observe_step`** compares the measurements with what the outputs would deliver. An actuator that's marked, or whose last command is neutral, keeps its estimate even while its output runs down.
+
 ## The calls
 An actuator delivers `effect[axis] * strength * (command - neutral)` on each axis. Its strength starts at 1, and `neutral` is 0 unless you set it. Axes and actuators are known by their positions.
 
@@ -44,11 +74,15 @@ An actuator delivers `effect[axis] * strength * (command - neutral)` on each axi
 | `Allocator.new(axes, actuators, learning)` | Checks the description. `learning` may be left out. rig.stet explains each field. |
 | `allocate(request)` | Returns the `commands`, what they're `predicted` to deliver, the `unmet` part and the `suspects`. It changes nothing. |
 | `observe(commands, measured)` | Updates the estimates, and returns the measurements less their prediction. |
+| `step(request, seconds)` | Returns what `allocate` does, with commands that can be reached in the seconds that they'll be in effect. It moves the last commands and the outputs on. |
+| `observe_step(measured)` | Does what `observe` does, for measurements taken at the end of the latest step. |
+| `last_commands()`, `outputs()` | Return each actuator's last command and its output. Both start at neutral. |
+| `set_commands(commands)` | Sets both of those, for a machine that's already running. |
 | `strengths()`, `suspects()` | Return the estimates, and the actuators that seem to have failed. |
 | `mark_failed(i)`, `mark_working(i)`, `is_failed(i)` | Hold an actuator at neutral, put it back, and say which it is. |
 | `reset_strength(i, strength)` | Starts an estimate over, at 1 after a repair, or at a value that you saved. |
 
-A bad description fails with a `SetupError`, and any other bad call with a `Refusal`.
+`allocate` and `observe` ignore rates and lags. A bad description fails with a `SetupError`, and any other bad call with a `Refusal`.
 
 ## Using it well
 - **Priorities are strict,** and the higher number wins. A lower axis gives up any amount for the least gain on a higher one. For a compromise, give axes the same priority, and weights.
@@ -59,31 +93,37 @@ A bad description fails with a `SetupError`, and any other bad call with a `Refu
 - **Actuators that always move together can't be told apart,** as with identical fans that are all at full power, or aren't probed. Their total is still learned, but the blame may fall on any of them or none, and `uncertainty` stays high.
 - **A suspect is only a suspect.** Even the example's test for one that's plainly gone picked a sound actuator in about 1 of 500 simulated rigs, in the worst of the settings tried. On rare occasions, one that's seldom run shares the blame when another dies, even with a low `uncertainty`.
 
-On one core, bench/main.stet takes about 25 µs for a cycle of 6 axes and 8 actuators at their limits, 9 ms for 20 and 100, and 0.5 s for 50 and 500. A request that's easy to meet is 3 to 70 times quicker. Many one-way actuators are the slow case, when each axis has its own priority and most ask for 0. That has taken 0.1 s for 40 axes and 80 actuators, and 15 s for 100 and 200.
+On one core, bench/main.stet takes about 25 µs for a cycle of 6 axes and 8 actuators at their limits, 9 ms for 20 and 100, and 0.5 s for 50 and 500. A request that's easy to meet is 3 to 70 times quicker. A step in which the rates matter solves twice, and takes up to about twice those times, even for an easy request. Many one-way actuators are the slow case, when each axis has its own priority and most ask for 0. That has taken 0.1 s for 40 axes and 80 actuators, and 15 s for 100 and 200.
 
 ## What's proved
-- No call panics, short of running out of memory, and `allocate` and `observe` always end.
-- Every command is within its actuator's limits, and so is never NaN.
+- No call panics, short of running out of memory, and `allocate`, `observe`, `step` and `observe_step` always end.
+- Every command and output is within its actuator's limits, and so is never NaN.
 - An actuator that's marked as failed gets exactly its neutral value, and only `mark_failed` and `mark_working` change a mark.
-- `observe` never changes the estimate of an actuator that's at neutral or marked as failed. The only other call that changes an estimate is `reset_strength`, for the actuator that it names.
+- In a step, no unmarked actuator's command moves faster than its rates allow, as worked out in floats.
+- A step gives exactly `allocate`'s commands if no actuator has a rate, or if those are the last commands already.
+- A step's commands become the last commands, and each output moves to somewhere between where it was and its command. With no lag it equals the command. Only `step` and `set_commands` change either.
+- `observe` and `observe_step` never change the estimate of an actuator whose command is neutral, or that's marked as failed. The only other call that changes an estimate is `reset_strength`, for the actuator that it names.
 - Every estimate starts at 1, and is always from 0.001 to 2.
-- `predicted` follows the formula above at the estimated strengths, and `unmet` is the request less `predicted`. `observe` returns the measurements less the same prediction, made before it learns.
+- `predicted` follows the formula above at the estimated strengths, and `unmet` is the request less `predicted`. `observe` returns the measurements less the same prediction, made before it learns, and `observe_step` does so for the outputs.
 - The suspects are exactly the unmarked actuators whose estimates are below `suspect_below`, in order and with those estimates.
-- `Allocator.new` accepts exactly the descriptions whose sizes match, whose numbers are in range and whose travels are all under 1e9. Every other call refuses all invalid arguments and accepts all valid ones, except that `allocate` could fail with `:unsolved`, and `is_failed` refuses nothing. A call that's refused changes nothing.
+- `Allocator.new` accepts exactly the descriptions whose sizes match, whose numbers are in range and whose travels are all under 1e9. Every other call refuses all invalid arguments and accepts all valid ones, except that `allocate` and `step` could fail with `:unsolved`, and `is_failed` refuses nothing. A call that's refused changes nothing.
 - The problem that's made from a request has each axis once, ranked by priority, with its own request and weight and the estimated strengths. It has 0 for each stray effect, and every other as it was described. The proof stops there: the problem's bounds, and rescaling and solving it, are only tested.
 
 ## What's only tested
 - That a request is met if it can be, that lower priorities give way first, and that the work is spread evenly. These are about the rig with its stray effects taken as 0.
-  - `allocate` is compared with a model in exact arithmetic, on small rigs with weights, neutrals, uneven limits, marks and learned strengths, in units from 1e-286 to 1e24. Large rigs are only checked for consistency.
-  - On rigs with faint effects, the highest axes have to get whatever can be delivered of them, and the top two have to come as close as they would alone.
-  - A `tested claim` on `allocate` says that no actuator, moved alone, could do noticeably more for the highest axes that it affects. It allows a miss of about 3e-5 of their range, and more if the request is far out of reach. It's tried on many of the calls that the tests make, and never in your program.
-- That putting stray effects where a rig has zeros changes no command, at the same marks and estimates.
-- That `allocate` never fails with `:unsolved`, which it would if its arithmetic overflowed or its search ran out of steps. It's tried on numbers of every allowed size.
-- That estimates find the true strengths, even of an actuator that's seldom used, and ride out noise, glitches and long steady spells. `observe` is compared with a plain Kalman filter, and run on simulated machines, but on no real hardware.
+  - `allocate` and `step` are compared with a model in exact arithmetic, on small rigs with weights, neutrals, uneven limits, marks and learned strengths. For `allocate`, that's in units from 1e-286 to 1e24. Large rigs are only checked for consistency.
+  - On rigs with faint effects, the highest axes have to get whatever can be delivered of them, and the top two have to come as close as they would alone. The first of those is also tried in steps, with reaches down to 1e-14 of a travel.
+  - A `tested claim` on `allocate` and on `step` says that no actuator, moved alone within its reach, could do noticeably more for the highest axes that it affects. It allows a miss of about 3e-5 of their range, and more if the request is far out of reach. It's tried on many of the calls that the tests make, and never in your program.
+- That putting stray effects where a rig has zeros changes no command, at the same marks, estimates and last commands.
+- That a step that's repeated arrives at `allocate`'s commands.
+- That the rounding in a reach is small, and that an output closes the right fraction of its distance.
+- That with no lags, `observe_step` learns exactly what `observe` does from the last commands.
+- That `allocate` and `step` never fail with `:unsolved`, which they would if the arithmetic overflowed or the search didn't end in time. They're tried on numbers of every allowed size.
+- That estimates find the true strengths, even of an actuator that's seldom used, and ride out noise, glitches and long steady spells. `observe` and `observe_step` are compared with a plain Kalman filter, and run on simulated machines, but on no real hardware.
 - Which error a bad call gets, and that `uncertainty` is from 0 to 0.2.
 
 ## What's checked at run time
-Neither of these has been seen to happen. An update that came out as NaN would leave the estimate as it was, and probing would leave an actuator alone if it was about to sway its share by more than half.
+None of these has been seen to happen. An update that came out as NaN would leave the estimate as it was, an output that rounded past either end of its way would be put at its command, and probing would leave an actuator alone if it was about to sway its share by more than half.
 
 ## Stray effects
 An actuator's influence on an axis is its effect times its longer travel. The strongest actuator on an axis is the one with the greatest influence as the rig was described, even if it has since weakened or been marked. An effect is stray if it's **under 1e-6 of the strongest actuator's,** both as an effect and as an influence. That covers cos(90°) in single precision, which is 4e-8.
@@ -95,4 +135,6 @@ An effect that isn't stray counts in full, however much it costs a lower axis. T
 ## Where precision runs out
 The solver takes an influence for rounding error if, at the estimated strengths, it's under 1e-11 of the greatest in use on its axis. So an actuator can go unused beside one whose effect and travel are both far larger. Close to that ratio, it can count for one request and not for the next.
 
-With stray effects taken as 0, the tests find a possible request met to 1e-8 of each axis's range, and a higher axis may give up 1e-10 of its range for that.
+With stray effects taken as 0, the tests find a possible request met to 1e-8 of each axis's range, and a higher axis may give up 1e-10 of its range for that. In a step, that's still the range between the limits, however short the reaches are.
+
+Commands that differ by only about 1e-11 of an axis's range look alike to the solver. So where the answer hangs on so little, a repeated step can stop short of `allocate`'s commands, or sway near them. And a command is a float, so it can't ramp by less than about 1e-16 of its size, or of its neutral, in a step.
