@@ -67,6 +67,7 @@ pub type Allocator {
   estimator: Estimator,
   misfits: List<Misfit>,
   failed: List<Bool>,
+  holds: List<F64?>,
   last_commands: List<F64>,
   outputs: List<F64>,
   // This only sets the phase of the probing, so it may wrap.
@@ -74,11 +75,15 @@ pub type Allocator {
 }
   claim @estimator.strengths.size == @rig.actuators.size and @failed.size == @rig.actuators.size
   claim @misfits.size == @rig.actuators.size
+  claim @holds.size == @rig.actuators.size and every i, actuator in @rig.actuators {
+    if @holds[i] is some(command) { actuator.low <= command <= actuator.high }
+  }
   claim @rig.are_within_limits(@last_commands) and @rig.are_within_limits(@outputs)
   claim every pub method {
     identical(@rig, old @rig) and identical(@learning, old @learning)
   }
   claim every pub method except [mark_failed, mark_working] { @failed == old @failed }
+  claim every pub method except [hold, release] { identical(@holds, old @holds) }
   claim every pub method except [observe, observe_step, reset_strength] {
     identical(@estimator, old @estimator)
   }
@@ -105,7 +110,7 @@ pub fn Allocator.new(
   }
 
   claim if succeeds {
-    every i: Int { not result.is_failed(i) }
+    every i: Int { not result.is_failed(i) and result.held_at(i) is none }
   }
 
   claim if succeeds {
@@ -122,6 +127,7 @@ pub fn Allocator.new(
     estimator: Estimator.new(actuators.size),
     misfits: List.filled(actuators.size, Misfit.new()),
     failed: List.filled(actuators.size, false),
+    holds: List.filled(actuators.size, none),
     last_commands: actuators.map(actuator => actuator.neutral),
     outputs: actuators.map(actuator => actuator.neutral),
   }
@@ -153,6 +159,9 @@ pub fn Allocator.outputs(self) -> [F64] {
 
 // Says whether the actuator is marked as failed.
 pub fn Allocator.is_failed(self, actuator: Int) -> Bool { @failed.get(actuator) == true }
+
+// The command that the actuator is held at, if any, even while it's marked or still on its way.
+pub fn Allocator.held_at(self, actuator: Int) -> F64? { try @holds.get(actuator) }
 
 // Lists the actuators that seem to have failed, in order, apart from those already marked.
 pub fn Allocator.suspects(self) -> List<Suspect> {
@@ -220,11 +229,9 @@ pub fn Allocator.allocate(self, request: [F64]) -> Allocation fails Refusal {
   }
 
   // Lower priorities give way first. The prover can't follow a search in floats this far.
-  tested claim if succeeds {
-    @keeps_priorities(request, result.commands, @actuators().map(motion.limits))
-  }
+  tested claim if succeeds { @keeps_priorities(request, result.commands, @limits()) }
 
-  @allocate_within(request, @actuators().map(motion.limits))
+  @allocate_within(request, @limits())
 }
 
 // Allocates as `allocate` does, but among the commands that each actuator can get to from its last
@@ -383,6 +390,40 @@ pub fn Allocator.mark_working(edit self, actuator: Int) fails Refusal {
   @failed[actuator] = false
 }
 
+// Gives the actuator this command whatever the request, until it's released, and has the rest work
+// around it. A mark still puts it at neutral, and a step still keeps to its rates.
+pub fn Allocator.hold(edit self, actuator: Int, command: F64) fails Refusal {
+  claim succeeds
+    == (0 <= actuator < @actuators().size
+      and @actuators()[actuator].low <= command <= @actuators()[actuator].high)
+  claim if succeeds {
+    identical(@held_at(actuator), some(command))
+  } else {
+    identical(self, old self)
+  }
+
+  claim every i: Int {
+    i == actuator or identical(@held_at(i), (old self).held_at(i))
+  }
+
+  @check_actuator(actuator)
+  Actuator { low, high, .. } = @rig.actuators[actuator]
+  if not (low <= command <= high) { fail :bad_command(actuator) }
+  @holds[actuator] = command
+}
+
+// Ends the actuator's hold, if it has one.
+pub fn Allocator.release(edit self, actuator: Int) fails Refusal {
+  claim succeeds == (0 <= actuator < @actuators().size)
+  claim if succeeds { @held_at(actuator) is none } else { identical(self, old self) }
+  claim every i: Int {
+    i == actuator or identical(@held_at(i), (old self).held_at(i))
+  }
+
+  @check_actuator(actuator)
+  @holds[actuator] = none
+}
+
 // Forgets what was learned about an actuator, as after a repair, or to load a saved estimate.
 pub fn Allocator.reset_strength(edit self, actuator: Int, strength: F64 = 1.0) fails Refusal {
   claim succeeds == (0 <= actuator < @actuators().size and 0.0 <= strength <= 2.0)
@@ -429,7 +470,17 @@ spec fn Allocator.keeps_priorities(
   }
 }
 
-// A marked actuator goes to neutral at once, so its rates don't apply.
+// The commands that each actuator may be given, if it takes no time to move.
+fn Allocator.limits(self) -> List<Reach> {
+  claim motion.are_reaches(result, @rig.actuators)
+
+  List.filled_by(@failed.size, i => {
+    limits = motion.limits(@rig.actuators[i])
+    if @failed[i] { limits } else { limits.narrowed_to(@holds[i]) }
+  })
+}
+
+// A marked actuator goes to neutral at once, so neither its rates nor its hold apply.
 fn Allocator.reaches(self, seconds: F64) -> List<Reach> {
   proved require 0.0 < seconds <= 1e30
   claim motion.are_reaches(result, @rig.actuators)
@@ -439,7 +490,7 @@ fn Allocator.reaches(self, seconds: F64) -> List<Reach> {
       if @failed[i] {
         motion.limits(actuator)
       } else {
-        motion.reach(actuator, @last_commands[i], seconds)
+        motion.reach(actuator, @last_commands[i], seconds).narrowed_to(@holds[i])
       },
     )
   }
@@ -447,7 +498,7 @@ fn Allocator.reaches(self, seconds: F64) -> List<Reach> {
   List.filled_by(@failed.size, i => {
     actuator = @rig.actuators[i]
     if @failed[i] { return motion.limits(actuator) }
-    motion.reach(actuator, @last_commands[i], seconds)
+    motion.reach(actuator, @last_commands[i], seconds).narrowed_to(@holds[i])
   })
 }
 
@@ -501,10 +552,12 @@ fn Allocator.effort_unit(self, actuator: Int) -> F64 {
   require 0 <= actuator < @failed.size
   claim result >= 0.0
 
-  // An actuator that isn't marked stays in use, however weak it looks.
-  claim if not @failed[actuator] and @rig.actuators[actuator].travel() >= 1e-30 { result > 0.0 }
+  // An actuator that isn't marked or held takes a share, however weak it looks.
+  claim if not @failed[actuator] and @holds[actuator] is none {
+    if @rig.actuators[actuator].travel() >= 1e-30 { result > 0.0 }
+  }
 
-  if @failed[actuator] { return 0.0 }
+  if @failed[actuator] or @holds[actuator] is not none { return 0.0 }
   travel = @rig.actuators[actuator].travel()
   if not @learning.probing { return travel }
   uncertainty = @estimator.uncertainty(actuator)

@@ -2,8 +2,10 @@
 //
 // Each actuator has one variable, its effort: how far its command is from neutral, in units of its
 // own. The solver keeps the sum of the efforts' squares small, so a larger unit draws a larger
-// share of the work, and a unit of 0 draws none.
+// share of the work, and a unit of 0 draws none. That leaves an actuator fixed, as near to neutral
+// as its reach allows, and the rest are asked for the request less what it delivers.
 
+import math
 import ./motion { Reach }
 import ./priorities
 import ./rig { Actuator, Rig }
@@ -15,6 +17,24 @@ import ./solver/step { Tier }
 // An effect that's under this fraction of the strongest is taken for rounding error. It's well
 // above cos(90°) in single precision, which is 4e-8.
 const stray_cutoff = 1e-6
+
+// An actuator that's fixed at a command of `neutral + offset`.
+data Fixed { actuator: Int, offset: F64 }
+
+fn fixed_actuators(rig: Rig, units: [F64], reaches: [Reach]) -> List<Fixed> {
+  require units.size == rig.actuators.size, reaches.size == units.size
+  claim every one in result { 0 <= one.actuator < units.size }
+
+  var fixed = List<Fixed>()
+  for actuator, Reach { low, high } in reaches {
+    neutral = rig.actuators[actuator].neutral
+    if units[actuator] == 0.0 {
+      fixed.push(Fixed { actuator, offset: neutral.clamp(low, high) - neutral })
+    }
+  }
+
+  fixed
+}
 
 fn effort_bounds(actuator: Actuator, reach: Reach, unit: F64) -> Bounds {
   proved require actuator.has_valid_limits() and unit >= 0.0
@@ -67,7 +87,8 @@ pub spec fn without_strays(rig: Rig) -> Rig {
   rig.with_effects(effects)
 }
 
-// Says that the demand asks for the axis's request, of each actuator at its estimated strength.
+// Says that the demand asks for what the fixed actuators leave of the axis's request, with each
+// actuator at its estimated strength.
 spec fn is_for_axis(
   demand: Demand,
   at: Int,
@@ -75,8 +96,11 @@ spec fn is_for_axis(
   request: [F64],
   strengths: [F64],
   units: [F64],
+  fixed: [Fixed],
 ) -> Bool {
-  identical(demand.goal, request[at])
+  parts =
+    fixed.map(one => rig.counted_effect(one.actuator, at) * strengths[one.actuator] * one.offset)
+  identical(demand.goal, request[at] - math.sum(parts))
     and identical(demand.weight, rig.axes[at].weight)
     and demand.coefficients.size == units.size
     and every i, coefficient in demand.coefficients {
@@ -84,21 +108,29 @@ spec fn is_for_axis(
     }
 }
 
-fn tiers_for(rig: Rig, request: [F64], strengths: [F64], units: [F64]) -> List<List<Demand>> {
+fn tiers_for(
+  rig: Rig,
+  request: [F64],
+  strengths: [F64],
+  units: [F64],
+  fixed: [Fixed],
+) -> List<List<Demand>> {
   require request.size == rig.axes.size
   require strengths.size == rig.actuators.size, units.size == rig.actuators.size
+  proved require every one in fixed { 0 <= one.actuator < units.size }
   spec ranks = priorities.ranks(rig.axes)
 
   claim result.size == ranks.size and every k, tier in result {
     tier.size == ranks[k].size and every j, demand in tier {
-      is_for_axis(demand, ranks[k][j], rig, request, strengths, units)
+      is_for_axis(demand, ranks[k][j], rig, request, strengths, units, fixed)
     }
   }
 
   priorities.ranks(rig.axes).map(rank => rank.map(at => {
     effects = real_effects(rig, at)
     coefficients = List.filled_by(units.size, i => effects[i] * strengths[i] * units[i])
-    Demand { coefficients, goal: request[at], weight: rig.axes[at].weight }
+    parts = fixed.map(one => effects[one.actuator] * strengths[one.actuator] * one.offset)
+    Demand { coefficients, goal: request[at] - math.sum(parts), weight: rig.axes[at].weight }
   }))
 }
 
@@ -123,13 +155,14 @@ pub fn commands_for(
     }
   }
 
-  claim before tiers_for(_, wanted, estimates, _) {
+  claim before tiers_for(_, wanted, estimates, _, _) {
     identical(wanted, request) and identical(estimates, strengths)
   }
 
   bounds = List.filled_by(units.size, i => effort_bounds(rig.actuators[i], reaches[i], units[i]))
+  fixed = fixed_actuators(rig, units, reaches)
   var tiers = List<Tier>()
-  for demands in take tiers_for(rig, request, strengths, units) {
+  for demands in take tiers_for(rig, request, strengths, units, fixed) {
     tiers.push(scaling.tier_for(demands, units.size))
   }
 
