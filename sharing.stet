@@ -130,7 +130,12 @@ fn tiers_for(
     effects = real_effects(rig, at)
     coefficients = List.filled_by(units.size, i => effects[i] * strengths[i] * units[i])
     parts = fixed.map(one => effects[one.actuator] * strengths[one.actuator] * one.offset)
-    Demand { coefficients, goal: request[at] - math.sum(parts), weight: rig.axes[at].weight }
+    Demand {
+      coefficients,
+      goal: request[at] - math.sum(parts),
+      deducted: math.sum_of(parts, part => part.abs()),
+      weight: rig.axes[at].weight,
+    }
   }))
 }
 

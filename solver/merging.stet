@@ -18,8 +18,8 @@ const negligible = 1e-10
 fn is_met(tier: Tier, point: [F64], tolerance: F64) -> Bool {
   proved require has_width(tier, point.size)
 
-  tier.all(Equation { coefficients, goal } => {
-    range = math.sum_of(coefficients, value => value.abs())
+  tier.all(Equation { coefficients, goal, deducted } => {
+    range = math.sum_of(coefficients, value => value.abs()) + deducted
     (goal - math.dot(coefficients, point)).abs() <= tolerance * range
   })
 }
@@ -31,11 +31,12 @@ fn merge(tiers: [Tier], width: Size) -> Tier {
 
   var merged = Tier()
   for tier in tiers {
-    for Equation { coefficients, goal } in tier {
-      size = largest_magnitude(coefficients)
+    for Equation { coefficients, goal, deducted } in tier {
+      size = max(largest_magnitude(coefficients), deducted)
       merged.push(Equation {
         coefficients: coefficients.map(value => value / size),
         goal: goal / size,
+        deducted: deducted / size,
       })
     }
   }

@@ -4,7 +4,7 @@
 import ./step { Equation, Tier, largest_magnitude }
 
 // An equation that's weighted, and in the caller's own units.
-pub data Demand { coefficients: List<F64>, goal: F64, weight: F64 = 1.0 }
+pub data Demand { coefficients: List<F64>, goal: F64, deducted: F64 = 0.0, weight: F64 = 1.0 }
 
 // The widest gap that's left between two sizes, as a power of 2. It's about 1e90, so the smaller is
 // lost in any sum with the larger, and yet a product of three such gaps fits in a float.
@@ -24,7 +24,7 @@ type Scale { size: Int, boost: Int }
 // pull.
 fn Scale.new(demand: Demand) -> Scale {
   reach = largest_magnitude(demand.coefficients)
-  gap = exponent(max(demand.goal.abs(), reach)) - exponent(reach)
+  gap = exponent(max(demand.goal.abs() + demand.deducted, reach)) - exponent(reach)
   boost = max(gap - max_gap, 0) / 2
   Scale { size: exponent(demand.weight) + exponent(reach) + boost, boost }
 }
@@ -41,13 +41,14 @@ pub fn tier_for(take demands: List<Demand>, width: Size) -> Tier {
   largest = scales.max_by(scale => scale.size)?.size else return []
 
   var tier = Tier()
-  for at, Demand { coefficients, goal, weight } in take demands {
+  for at, Demand { coefficients, goal, deducted, weight } in take demands {
     Scale { size, boost } = scales[at]
     (fraction, power) = weight.frexp()
     shift = power - min(largest, size + max_gap)
     tier.push(Equation {
       coefficients: coefficients.map(value => fraction * value.ldexp(shift + boost)),
       goal: fraction * goal.ldexp(shift - boost),
+      deducted: fraction * deducted.ldexp(shift - boost),
     })
   }
 

@@ -22,8 +22,9 @@ const pivot_resolution = 1e-14
 // by a bound almost at once, so little but its sign matters.
 const max_goal = 1e120
 
-// Asks that the dot product of the coefficients and the variables be `goal`.
-pub data Equation { coefficients: List<F64>, goal: F64 }
+// Asks that the dot product of the coefficients and the variables be `goal`. If that's what is
+// left after a subtraction, `deducted` is the size of what was taken away, which sets its rounding.
+pub data Equation { coefficients: List<F64>, goal: F64, deducted: F64 = 0.0 }
 
 // Equations of equal priority, whose squared errors are added up.
 pub type Tier = List<Equation>
@@ -232,7 +233,7 @@ pub fn best_step(tiers: [Tier], point: [F64], is_held: [Bool]) -> Step {
         held: held.map(i => equation.coefficients[i]),
         goal: equation.goal - math.dot(equation.coefficients, point),
         scale,
-        goal_scale: equation.goal.abs() + scale * size,
+        goal_scale: equation.goal.abs() + equation.deducted + scale * size,
       }
     })
 

@@ -136,3 +136,25 @@ test "a held fan that's marked stops at once, and ramps back to its hold" {
   allocator.mark_working(0)
   for held in [0.5, 0.8] { expect allocator.step([0.0], 1.0).commands == [held] }
 }
+
+test "when a held fan meets the request, the rest stay exactly at neutral, and so are unused" {
+  var allocator = Allocator.new([axis(1)], [thruster([3.0]), thruster([3.0])])
+  allocator.hold(0, 0.1)
+  expect allocator.allocate([0.3]).commands == [0.1, 0.0]
+}
+
+test "a held actuator is made up for, whether its limits or the other's are far too wide" {
+  (wide, plain) = (Actuator { effect: [1000.0], low: -9e8, high: 9e8 }, thruster([1.0]))
+  (held, command, other) = each((wide, 0.0005, plain), (plain, 0.5, wide))
+  var allocator = Allocator.new([axis(1)], [held, other])
+  allocator.hold(0, command)
+  expect near(allocator.allocate([0.25]).unmet, [0.0])
+}
+
+test "rounding in what a held actuator delivers doesn't cost a lower axis its actuator" {
+  // The second one's effect on the top axis isn't stray, but it's lost in the first one's rounding.
+  actuators = [Actuator { effect: [1.0, 0.0], low: 0.0, high: 9e8 }, thruster([2e-6, 1.0])]
+  var allocator = Allocator.new([axis(2), axis(1)], actuators)
+  allocator.hold(0, 9e8)
+  expect near(allocator.allocate([9e8 + 1e-6, 0.5]).commands, [9e8, 0.5])
+}

@@ -29,7 +29,14 @@ fn wild_axes(edit rng: random.Rng, decades: F64) -> List<Axis> {
   })
 }
 
-fn exercise(edit rng: random.Rng, decades: F64) {
+fn hold_or_release(edit rng: random.Rng, edit allocator: Allocator) {
+  chosen = rng.below(allocator.actuators().size)
+  Actuator { low, high, .. } = allocator.actuators()[chosen]
+  if rng.chance(0.6) { return allocator.release(chosen) }
+  allocator.hold(chosen, random_between(edit rng, low, high))
+}
+
+fn exercise(edit rng: random.Rng, decades: F64, has_holds: Bool) {
   axes = wild_axes(edit rng, decades)
   actuators = wild_actuators(edit rng, axes.size, decades)
   var allocator = Allocator.new(axes, actuators, Learning { drift: [0.0, 0.05, 0.2][rng.below(3)] })
@@ -44,6 +51,7 @@ fn exercise(edit rng: random.Rng, decades: F64) {
       else => {}
     }
 
+    if has_holds { hold_or_release(edit rng, edit allocator) }
     answer = allocator.allocate(List.filled_by(axes.size, _ => wild(edit rng, decades)))
     expect answer.unmet.all(value => value.is_finite())
     expect answer.suspects.all(suspect => 0.0 <= suspect.uncertainty <= 0.2 + 1e-9)
@@ -55,8 +63,10 @@ fn exercise(edit rng: random.Rng, decades: F64) {
 }
 
 test "numbers of every allowed size get an answer" (seed: u32) {
+  set_time_limit(120s)
   var rng = random.new(seed)
-  for decades in [0.0, 2.0, 8.0, 30.0, 160.0, 324.0] { exercise(edit rng, decades) }
+  has_holds = each(false, true)
+  for decades in [0.0, 2.0, 8.0, 30.0, 160.0, 324.0] { exercise(edit rng, decades, has_holds) }
 }
 
 // A rate or a time, or else none.
@@ -65,7 +75,7 @@ fn wild_positive(edit rng: random.Rng, decades: F64) -> F64? {
   if value > 0.0 { value } else { none }
 }
 
-fn exercise_steps(edit rng: random.Rng, decades: F64) {
+fn exercise_steps(edit rng: random.Rng, decades: F64, has_holds: Bool) {
   (axes, has_rates) = (wild_axes(edit rng, decades), rng.chance(0.7))
   var actuators = wild_actuators(edit rng, axes.size, decades)
   for edit one in actuators {
@@ -86,6 +96,7 @@ fn exercise_steps(edit rng: random.Rng, decades: F64) {
       else => {}
     }
 
+    if has_holds { hold_or_release(edit rng, edit allocator) }
     request = axes.map(_ => wild(edit rng, decades))
     (last, seconds) = (copy allocator.last_commands(), wild_positive(edit rng, decades) else 1.0)
     answer = allocator.step(request, seconds)
@@ -107,7 +118,10 @@ fn exercise_steps(edit rng: random.Rng, decades: F64) {
 test "steps keep to rates of every allowed size, and without rates are ordinary" (seed: u32) {
   set_time_limit(120s)
   var rng = random.new(seed)
-  for decades in [0.0, 2.0, 8.0, 30.0, 160.0, 324.0] { exercise_steps(edit rng, decades) }
+  has_holds = each(false, true)
+  for decades in [0.0, 2.0, 8.0, 30.0, 160.0, 324.0] {
+    exercise_steps(edit rng, decades, has_holds)
+  }
 }
 
 fn reach(actuators: [Actuator], at: Int) -> F64 {
@@ -168,6 +182,38 @@ test "the highest axes get whatever can be delivered of them, however uneven the
     }
 
     for at, delivered in deliver(counted, sound, answer.commands) {
+      if axes[at].priority >= lowest {
+        expect (request[at] - delivered).abs() <= 1e-8 * reach(counted, at)
+      }
+    }
+  }
+}
+
+test "the highest axes get whatever the rest can make up around held actuators" (seed: u32) {
+  set_time_limit(120s)
+  var rng = random.new(seed)
+  for _ in 0..100 {
+    axes = List.filled_by(1 + rng.below(6), _ => Axis { priority: rng.below(4), noise: 0.1 })
+    actuators = if rng.chance(0.5) {
+      faint_actuators(edit rng, axes.size)
+    } else {
+      wild_actuators(edit rng, axes.size, 14.0 * rng.float())
+    }
+
+    var allocator = Allocator.new(axes, actuators)
+    possible = actuators.map(one => random_between(edit rng, one.low, one.high))
+    for i, command in possible {
+      if rng.chance(0.4) { allocator.hold(i, command) }
+    }
+
+    // The axes below `lowest` ask for anything at all.
+    (counted, lowest, sound) = (without_strays(actuators), rng.below(3), actuators.map(_ => 1.0))
+    var request = deliver(counted, sound, possible)
+    for at, one in axes {
+      if one.priority < lowest { request[at] = wild(edit rng, 4.0) }
+    }
+
+    for at, delivered in deliver(counted, sound, allocator.allocate(request).commands) {
       if axes[at].priority >= lowest {
         expect (request[at] - delivered).abs() <= 1e-8 * reach(counted, at)
       }

@@ -1,5 +1,5 @@
 // Compares `allocate` and `step` with the exact model, on rigs that have weights, neutrals, uneven
-// limits, marks and learned strengths.
+// limits, marks, holds and learned strengths.
 
 import effort { Actuator, Allocator, Axis, Learning }
 import math
@@ -18,6 +18,7 @@ data Case {
   actuators: List<Actuator>,
   strengths: List<F64>,
   failed: List<Bool>,
+  holds: List<F64?>,
   request: List<F64>,
 }
 
@@ -25,7 +26,7 @@ fn between(edit rng: random.Rng, low: Int, high: Int) -> F64 {
   F64(low + rng.below(high - low + 1))
 }
 
-fn random_case(edit rng: random.Rng) -> Case {
+fn random_case(edit rng: random.Rng, has_holds: Bool) -> Case {
   axes = List.filled_by(1 + rng.below(5), _ => {
     Axis { priority: rng.below(4), noise: 0.1, weight: between(edit rng, 1, 3) }
   })
@@ -49,6 +50,10 @@ fn random_case(edit rng: random.Rng) -> Case {
       _ => [0.001, 0.05 * rng.float() + 0.001, 0.5, 1.0, 1.0, 2.0][rng.below(6)]
     ),
     failed: actuators.map(_ => rng.chance(0.2)),
+    holds: actuators.map(one => {
+      if not has_holds or rng.chance(0.6) { return none }
+      some(between(edit rng, whole(one.low), whole(one.high)))
+    }),
     request: axes.map(_ => between(edit rng, -reach, reach)),
   }
 }
@@ -58,6 +63,7 @@ fn Case.allocator(self, learning: Learning) -> Allocator {
   for i, strength in @strengths {
     allocator.reset_strength(i, strength)
     if @failed[i] { allocator.mark_failed(i) }
+    if @holds[i] is some(command) { allocator.hold(i, command) }
   }
 
   allocator
@@ -69,8 +75,15 @@ fn Case.best_commands(self) -> List<F64> {
   @best_within(@actuators.map(one => (one.low, one.high)))
 }
 
-// The model's variables are the commands less their neutrals.
-fn Case.best_within(self, ranges: [(F64, F64)]) -> List<F64> {
+// The model's variables are the commands less their neutrals. A held one is as near to its hold as
+// it can get.
+fn Case.best_within(self, reaches: [(F64, F64)]) -> List<F64> {
+  ranges = List.filled_by(reaches.size, i => {
+    held = @holds[i] else return reaches[i]
+    nearest = min(max(held, reaches[i].0), reaches[i].1)
+    (nearest, nearest)
+  })
+
   lows = List.filled_by(ranges.size, i => whole(ranges[i].0 - @actuators[i].neutral))
   highs = List.filled_by(ranges.size, i => whole(ranges[i].1 - @actuators[i].neutral))
   offsets = exact.best_point(Puzzle {
@@ -91,8 +104,9 @@ fn Case.best_within(self, ranges: [(F64, F64)]) -> List<F64> {
 test "the commands are the ones that exact arithmetic finds" (seed: u32) {
   set_time_limit(120s)
   var rng = random.new(seed)
+  has_holds = each(false, true)
   for _ in 0..10 {
-    case = random_case(edit rng)
+    case = random_case(edit rng, has_holds)
     answer = case.allocator(Learning { probing: false }).allocate(case.request)
     best = case.best_commands()
     expect near(answer.commands, best, 1e-7)
@@ -116,8 +130,9 @@ fn whole_reach(one: Actuator, from: F64, seconds: F64) -> (F64, F64) {
 test "a step's commands are the ones that exact arithmetic finds within reach" (seed: u32) {
   set_time_limit(120s)
   var rng = random.new(seed)
+  has_holds = each(false, true)
   for _ in 0..10 {
-    var case = random_case(edit rng), last = List<F64>()
+    var case = random_case(edit rng, has_holds), last = List<F64>()
     rates: List<F64?> = [none, 1.0, 1.0, 2.0]
     for edit one in case.actuators {
       (one.speed_up_rate, one.slow_down_rate) = (rates[rng.below(4)], rates[rng.below(4)])
@@ -143,7 +158,8 @@ test "a step's commands are the ones that exact arithmetic finds within reach" (
 test "a step that's repeated arrives at the ordinary commands, and stays there" (seed: u32) {
   set_time_limit(120s)
   var rng = random.new(seed)
-  var case = random_case(edit rng)
+  has_holds = each(false, true)
+  var case = random_case(edit rng, has_holds)
   case.actuators = case.actuators.map(one => with_random_rates(edit rng, one))
   var allocator = case.allocator(Learning { probing: rng.chance(0.5) })
   allocator.set_commands(case.actuators.map(one => random_between(edit rng, one.low, one.high)))
@@ -168,7 +184,8 @@ test "a step that's repeated arrives at the ordinary commands, and stays there" 
 test "while it learns and probes, each axis gets what exact arithmetic gives it" (seed: u32) {
   set_time_limit(120s)
   var rng = random.new(seed)
-  var case = random_case(edit rng)
+  has_holds = each(false, true)
+  var case = random_case(edit rng, has_holds)
   var allocator = case.allocator(Learning {})
   truth = case.actuators.map(_ => [0.0, rng.float(), 1.0][rng.below(3)])
   for _ in 0..4 {
@@ -188,8 +205,9 @@ test "while it learns and probes, each axis gets what exact arithmetic gives it"
 test "rounding error in place of an effect of 0 changes no command" (seed: u32) {
   set_time_limit(120s)
   var rng = random.new(seed)
+  has_holds = each(false, true)
   for _ in 0..10 {
-    case = random_case(edit rng)
+    case = random_case(edit rng, has_holds)
     var dusty = copy case
     for at in 0..case.axes.size {
       // It takes a real effect on the axis to show that another is rounding error.
@@ -214,8 +232,9 @@ test "the commands are the same whatever the size of each priority's units and w
 ) {
   set_time_limit(120s)
   var rng = random.new(seed)
+  has_holds = each(false, true)
   for _ in 0..10 {
-    case = random_case(edit rng)
+    case = random_case(edit rng, has_holds)
     var scaled = copy case
     for priority in 0..4 {
       (unit, weight) = (random_scale(edit rng, 950), random_scale(edit rng, 1070))
@@ -234,11 +253,13 @@ test "the commands are the same whatever the size of each priority's units and w
 
 test "whatever can be met is met, however far apart the sizes within a priority" (seed: u32) {
   var rng = random.new(seed)
+  has_holds = each(false, true)
   for _ in 0..20 {
-    var case = random_case(edit rng)
+    var case = random_case(edit rng, has_holds)
     possible = List.filled_by(case.actuators.size, i => {
       Actuator { low, high, neutral, .. } = case.actuators[i]
-      if case.failed[i] { neutral } else { [low, high, (low + high) / 2.0][rng.below(3)] }
+      if case.failed[i] { return neutral }
+      case.holds[i] else [low, high, (low + high) / 2.0][rng.below(3)]
     })
 
     plain = copy case.actuators
@@ -308,6 +329,7 @@ test "two axes that only a nearly dead actuator tells apart are served precisely
       actuators,
       strengths: List.filled_by(actuators.size, i => if i < 2 { 0.001 } else { 0.5 + rng.float() }),
       failed: actuators.map(_ => false),
+      holds: actuators.map(_ => none),
       request: [wanted, between(edit rng, -1, 1), wanted],
     }
 

@@ -3,7 +3,9 @@
 import effort { Actuator, Allocator }
 import random
 import ./near { near }
-import ./rigs { axis, stray_below, thruster, wild, with_random_rates, without_strays }
+import ./rigs {
+  axis, random_between, stray_below, thruster, wild, with_random_rates, without_strays,
+}
 
 // Heave is the first axis, and outranks surge.
 fn diver(thrusters: [Actuator]) -> Allocator { Allocator.new([axis(2), axis(1)], thrusters) }
@@ -80,6 +82,7 @@ fn uneven_actuators(edit rng: random.Rng, axes: Size, decades: F64) -> List<Actu
 test "stray effects in place of zeros change no command, whatever is weak or marked" (seed: u32) {
   set_time_limit(120s)
   var rng = random.new(seed)
+  has_holds = each(false, true)
   for _ in 0..10 {
     decades = 8.0 * rng.float()
     axes = List.filled_by(1 + rng.below(5), _ => axis(rng.below(4)))
@@ -103,6 +106,13 @@ test "stray effects in place of zeros change no command, whatever is weak or mar
       } else {
         clean.reset_strength(chosen, strength)
         dusty.reset_strength(chosen, strength)
+      }
+
+      if has_holds {
+        held = rng.below(actuators.size)
+        command = random_between(edit rng, actuators[held].low, actuators[held].high)
+        clean.hold(held, command)
+        dusty.hold(held, command)
       }
 
       // This moves the probing on, and changes no estimate.
