@@ -164,6 +164,9 @@ fn expect_same_learning(seed: u32, uses_steps: Bool) {
         filter.reset(chosen, strength)
       }
       4 | 5 => truth[chosen] = [0.0, rng.float(), 3.0][rng.below(3)]
+      // The filter knows nothing of holds, since they make no difference to learning.
+      6 => allocator.hold(chosen, random_command(edit rng, actuators[chosen]))
+      7 | 8 => allocator.release(chosen)
       else => {}
     }
 

@@ -1,6 +1,9 @@
 import effort { Actuator, Allocator }
+import random
 import ./near { near }
-import ./rigs { axis, fans, thruster, with_rates }
+import ./rigs {
+  axis, fans, healthy, random_actuators, random_between, thruster, with_random_rates, with_rates,
+}
 
 // Three fans, with the first held at 0.8.
 fn duct() -> Allocator {
@@ -157,4 +160,84 @@ test "rounding in what a held actuator delivers doesn't cost a lower axis its ac
   var allocator = Allocator.new([axis(2), axis(1)], actuators)
   allocator.hold(0, 9e8)
   expect near(allocator.allocate([9e8 + 1e-6, 0.5]).commands, [9e8, 0.5])
+}
+
+test "a held fan that's dead is suspected, and its command doesn't sway" {
+  actuators = [[10.0, 0.0], [0.0, 10.0]].map(effect => Actuator { effect, low: 0.0, high: 1.0 })
+  var allocator = Allocator.new([axis(1), axis(1)], actuators)
+  allocator.hold(0, 0.5)
+  for _ in 0..30 {
+    commands = allocator.allocate([5.0, 5.0]).commands
+    expect commands[0] == 0.5
+    _ = allocator.observe(commands, [0.0, 5.0])
+  }
+
+  expect allocator.suspects().map(suspect => suspect.actuator) == [0]
+}
+
+test "a held fan's loss is made up for, and is traced to it once its command or the request moves" {
+  count = each(2, 3, 6)
+  var allocator = Allocator.new([axis(1)], fans(count)), plant = healthy(count, 1)
+  wanted = 3.0 * F64(count)
+  allocator.hold(0, 0.5)
+  plant.hold(edit allocator, [wanted], 100)
+  plant.strengths[0] = 0.0
+  plant.hold(edit allocator, [wanted], 200)
+  expect near(plant.cycle(edit allocator, [wanted]), [wanted], 0.3)
+
+  moves_command = each(false, true)
+  for cycle in 0..300 {
+    swing = (F64(cycle) / 10.0).sin() / 3.0
+    if moves_command { allocator.hold(0, 0.5 + swing) }
+    _ = plant.cycle(edit allocator, [if moves_command { wanted } else { wanted * (1.0 + swing) }])
+  }
+
+  expect allocator.suspects().map(suspect => suspect.actuator) == [0]
+  expect allocator.strengths()[0] < 0.1
+}
+
+test "a fan that's held at neutral is unused, and keeps its estimate" {
+  var allocator = duct(), plant = healthy(3, 1)
+  plant.hold(edit allocator, [12.0], 20)
+  allocator.hold(0, 0.0)
+  estimate = allocator.strengths()[0]
+  plant.strengths = [0.0, 0.5, 0.5]
+  plant.hold(edit allocator, [6.0], 100)
+  expect allocator.strengths()[0] == estimate and allocator.strengths()[1] < 0.7
+}
+
+test "a hold that's released at once leaves no trace, and one that stays ignores requests" (
+  seed: u32,
+) {
+  set_time_limit(120s)
+  var rng = random.new(seed)
+  axes = List.filled_by(1 + rng.below(3), _ => axis(rng.below(2)))
+  actuators = random_actuators(edit rng, axes.size, 1 + rng.below(5)).map(one => {
+    Actuator { ..with_random_rates(edit rng, one), lag: rng.float() }
+  })
+
+  var plain = Allocator.new(axes, actuators), touched = Allocator.new(axes, actuators)
+  for _ in 0..20 {
+    chosen = rng.below(actuators.size)
+    command = random_between(edit rng, actuators[chosen].low, actuators[chosen].high)
+    if touched.held_at(chosen) is none {
+      touched.hold(chosen, command)
+      touched.release(chosen)
+    }
+
+    if rng.chance(0.15) {
+      plain.hold(chosen, command)
+      touched.hold(chosen, command)
+    }
+
+    var asked_otherwise = copy plain
+    other = asked_otherwise.step(axes.map(_ => 10.0 * rng.normal()), 0.5)
+    (request, measured) = (axes.map(_ => 10.0 * rng.normal()), axes.map(_ => rng.normal()))
+    answer = plain.step(request, 0.5)
+    expect touched.step(request, 0.5) == answer
+    expect touched.observe_step(measured) == plain.observe_step(measured)
+    for i, given in answer.commands {
+      if plain.held_at(i) is not none { expect other.commands[i] == given }
+    }
+  }
 }
