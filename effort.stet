@@ -207,7 +207,11 @@ pub fn Allocator.allocate(self, request: [F64]) -> Allocation fails Refusal {
   claim if succeeds { @are_within_limits(result.commands) }
   claim if succeeds {
     every i, actuator in @actuators() {
-      if @is_failed(i) { identical(result.commands[i], actuator.neutral) }
+      if @is_failed(i) {
+        identical(result.commands[i], actuator.neutral)
+      } else if @held_at(i) is some(held) {
+        result.commands[i] == held
+      }
     }
   }
 
@@ -254,6 +258,16 @@ pub fn Allocator.step(edit self, request: [F64], seconds: F64) -> Allocation fai
         identical(result.commands[i], actuator.neutral)
       } else {
         motion.keeps_to_rates(actuator, (old self).last_commands()[i], result.commands[i], seconds)
+      }
+    }
+  }
+
+  // A held actuator gets as near to its hold as its rates allow, whatever the request.
+  claim if succeeds {
+    every i, actuator in @actuators() {
+      if not @is_failed(i) and @held_at(i) is some(held) {
+        reach = motion.reach(actuator, (old self).last_commands()[i], seconds)
+        result.commands[i] == held.clamp(reach.low, reach.high)
       }
     }
   }

@@ -173,6 +173,8 @@ spec fn Rig.is_strongest(self, actuator: Int, axis: Int) -> Bool {
 // The effect that commands are chosen by. It's 0 for a stray one, which is under 1e-6 of the
 // strongest actuator's, both as an effect and as an influence.
 pub spec fn Rig.counted_effect(self, actuator: Int, axis: Int) -> F64 {
+  require 0 <= actuator < @actuators.size, 0 <= axis < @axes.size
+
   one = @actuators[actuator]
   is_stray = any i, other in @actuators {
     one.effect[axis].abs() < 1e-6 * other.effect[axis].abs()

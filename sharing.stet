@@ -87,6 +87,14 @@ pub spec fn without_strays(rig: Rig) -> Rig {
   rig.with_effects(effects)
 }
 
+// What each fixed actuator delivers on an axis, apart from a stray effect.
+spec fn fixed_parts(at: Int, rig: Rig, strengths: [F64], fixed: [Fixed]) -> [F64] {
+  require 0 <= at < rig.axes.size, strengths.size == rig.actuators.size
+  require every one in fixed { 0 <= one.actuator < strengths.size }
+
+  fixed.map(one => rig.counted_effect(one.actuator, at) * strengths[one.actuator] * one.offset)
+}
+
 // Says that the demand asks for what the fixed actuators leave of the axis's request, with each
 // actuator at its estimated strength.
 spec fn is_for_axis(
@@ -98,14 +106,41 @@ spec fn is_for_axis(
   units: [F64],
   fixed: [Fixed],
 ) -> Bool {
-  parts =
-    fixed.map(one => rig.counted_effect(one.actuator, at) * strengths[one.actuator] * one.offset)
-  identical(demand.goal, request[at] - math.sum(parts))
+  identical(demand.goal, request[at] - math.sum(fixed_parts(at, rig, strengths, fixed)))
     and identical(demand.weight, rig.axes[at].weight)
     and demand.coefficients.size == units.size
     and every i, coefficient in demand.coefficients {
       identical(coefficient, rig.counted_effect(i, at) * strengths[i] * units[i])
     }
+}
+
+proof fn same_remainder(wanted: F64, parts: [F64], others: [F64]) {
+  require identical(parts, others)
+  claim identical(wanted - math.sum(parts), wanted - math.sum(others))
+}
+
+fn demand_for(
+  at: Int,
+  rig: Rig,
+  request: [F64],
+  strengths: [F64],
+  units: [F64],
+  fixed: [Fixed],
+) -> Demand {
+  require 0 <= at < rig.axes.size, request.size == rig.axes.size
+  require strengths.size == rig.actuators.size, units.size == rig.actuators.size
+  proved require every one in fixed { 0 <= one.actuator < units.size }
+  claim is_for_axis(result, at, rig, request, strengths, units, fixed)
+
+  effects = real_effects(rig, at)
+  parts = fixed.map(one => effects[one.actuator] * strengths[one.actuator] * one.offset)
+  proof same_remainder(request[at], parts, fixed_parts(at, rig, strengths, fixed))
+  Demand {
+    coefficients: List.filled_by(units.size, i => effects[i] * strengths[i] * units[i]),
+    goal: request[at] - math.sum(parts),
+    deducted: math.sum_of(parts, part => part.abs()),
+    weight: rig.axes[at].weight,
+  }
 }
 
 fn tiers_for(
@@ -126,17 +161,8 @@ fn tiers_for(
     }
   }
 
-  priorities.ranks(rig.axes).map(rank => rank.map(at => {
-    effects = real_effects(rig, at)
-    coefficients = List.filled_by(units.size, i => effects[i] * strengths[i] * units[i])
-    parts = fixed.map(one => effects[one.actuator] * strengths[one.actuator] * one.offset)
-    Demand {
-      coefficients,
-      goal: request[at] - math.sum(parts),
-      deducted: math.sum_of(parts, part => part.abs()),
-      weight: rig.axes[at].weight,
-    }
-  }))
+  priorities.ranks(rig.axes)
+    .map(rank => rank.map(at => demand_for(at, rig, request, strengths, units, fixed)))
 }
 
 // Returns a command within each actuator's reach, or none if the solver finds no answer.
