@@ -66,6 +66,29 @@ fn main() {
 - **An output** is the command that an actuator is really acting at. In each step, it closes the fraction `1 - exp(-seconds / lag)` of its distance to the command. Lag changes no command, and `predicted` and `unmet` are about the commands.
 - **`observe_step`** compares the measurements with what the outputs would deliver. An actuator that's marked, or whose last command is neutral, keeps its estimate even while its output runs down.
 
+## Holding an actuator by hand
+To give one actuator a command of your own, hold it there. If you overwrite its command afterward instead, nothing makes up for the difference.
+
+```stet
+import control/effort { Actuator, Allocator, Axis }
+
+fn main() {
+  fan = Actuator { effect: [10.0], low: 0.0, high: 1.0 }
+  var allocator = Allocator.new([Axis { priority: 1, noise: 0.1 }], [fan, fan, fan])
+
+  allocator.hold(0, 0.8)
+  Console.print("{allocator.allocate([12.0]).commands.map(c => c.round_to(2))}")  // [0.8, 0.2, 0.2]
+
+  allocator.release(0)
+  Console.print("{allocator.allocate([12.0]).commands.map(c => c.round_to(2))}")  // [0.4, 0.4, 0.4]
+}
+```
+
+- **A held actuator gets exactly its command,** whatever the request, and probing doesn't sway it. The rest bring the total as close to the request as they can, even by pushing against it.
+- **A mark outranks a hold.** A marked actuator gets neutral, and its hold takes effect when it's put back. Only `release` ends a hold.
+- **Rates outrank a hold too.** In steps, a held actuator ramps from its last command as fast as its rates allow, and the rest work around where it has got to.
+- **It's learned from and suspected like any other.** But while its command and the request are both steady, **its loss may be blamed on the others.** The total is still learned. To try out a suspect, vary the command that it's held at, or the request.
+
 ## The calls
 An actuator delivers `effect[axis] * strength * (command - neutral)` on each axis. Its strength starts at 1, and `neutral` is 0 unless you set it. Axes and actuators are known by their positions.
 
@@ -79,7 +102,8 @@ An actuator delivers `effect[axis] * strength * (command - neutral)` on each axi
 | `last_commands()`, `outputs()` | Return each actuator's last command and its output. Both start at neutral. |
 | `set_commands(commands)` | Sets both of those, for a machine that's already running. |
 | `strengths()`, `suspects()` | Return the estimates, and the actuators that seem to have failed. |
-| `mark_failed(i)`, `mark_working(i)`, `is_failed(i)` | Hold an actuator at neutral, put it back, and say which it is. |
+| `mark_failed(i)`, `mark_working(i)`, `is_failed(i)` | Keep an actuator at neutral, put it back, and say which it is. |
+| `hold(i, command)`, `release(i)`, `held_at(i)` | Hold an actuator at a command within its limits, end that, and return the command, or none if it isn't held. |
 | `reset_strength(i, strength)` | Starts an estimate over, at 1 after a repair, or at a value that you saved. |
 
 `allocate` and `observe` ignore rates and lags. A bad description fails with a `SetupError`, and any other bad call with a `Refusal`.
@@ -99,6 +123,8 @@ On one core, bench/main.stet takes about 25 µs for a cycle of 6 axes and 8 actu
 - No call panics, short of running out of memory, and `allocate`, `observe`, `step` and `observe_step` always end.
 - Every command and output is within its actuator's limits, and so is never NaN.
 - An actuator that's marked as failed gets exactly its neutral value, and only `mark_failed` and `mark_working` change a mark.
+- A held actuator that isn't marked gets exactly its held command from `allocate`. From `step`, it gets the command within its reach that's nearest to that. Neither depends on the request.
+- Nothing is held at first, and only `hold` and `release` change a hold, for the actuator that they name. Holding one that wasn't held, and then releasing it, leaves the allocator exactly as it was.
 - In a step, no unmarked actuator's command moves faster than its rates allow, as worked out in floats.
 - A step gives exactly `allocate`'s commands if no actuator has a rate, or if those are the last commands already.
 - A step's commands become the last commands, and each output moves to somewhere between where it was and its command. With no lag it equals the command. Only `step` and `set_commands` change either.
@@ -106,15 +132,15 @@ On one core, bench/main.stet takes about 25 µs for a cycle of 6 axes and 8 actu
 - Every estimate starts at 1, and is always from 0.001 to 2.
 - `predicted` follows the formula above at the estimated strengths, and `unmet` is the request less `predicted`. `observe` returns the measurements less the same prediction, made before it learns, and `observe_step` does so for the outputs.
 - The suspects are exactly the unmarked actuators whose estimates are below `suspect_below`, in order and with those estimates.
-- `Allocator.new` accepts exactly the descriptions whose sizes match, whose numbers are in range and whose travels are all under 1e9. Every other call refuses all invalid arguments and accepts all valid ones, except that `allocate` and `step` could fail with `:unsolved`, and `is_failed` refuses nothing. A call that's refused changes nothing.
-- The problem that's made from a request has each axis once, ranked by priority, with its own request and weight and the estimated strengths. It has 0 for each stray effect, and every other as it was described. The proof stops there: the problem's bounds, and rescaling and solving it, are only tested.
+- `Allocator.new` accepts exactly the descriptions whose sizes match, whose numbers are in range and whose travels are all under 1e9. Every other call refuses all invalid arguments and accepts all valid ones, except that `allocate` and `step` could fail with `:unsolved`, and `is_failed` and `held_at` refuse nothing. A call that's refused changes nothing.
+- The problem that's made from a request has each axis once, ranked by priority, with its own request and weight and the estimated strengths. It has 0 for each stray effect, and every other as it was described. What the held actuators deliver is taken off each request. The proof stops there: listing those actuators and their commands, the problem's bounds, and rescaling and solving it, are only tested.
 
 ## What's only tested
 - That a request is met if it can be, that lower priorities give way first, and that the work is spread evenly. These are about the rig with its stray effects taken as 0.
-  - `allocate` and `step` are compared with a model in exact arithmetic, on small rigs with weights, neutrals, uneven limits, marks and learned strengths. For `allocate`, that's in units from 1e-286 to 1e24. Large rigs are only checked for consistency.
-  - On rigs with faint effects, the highest axes have to get whatever can be delivered of them, and the top two have to come as close as they would alone. The first of those is also tried in steps, with reaches down to 1e-14 of a travel.
+  - `allocate` and `step` are compared with a model in exact arithmetic, on small rigs with weights, neutrals, uneven limits, marks, holds and learned strengths. For `allocate`, that's in units from 1e-286 to 1e24. Large rigs are only checked for consistency.
+  - On rigs with faint effects, the highest axes have to get whatever can be delivered of them, and the top two have to come as close as they would alone. The first of those is also tried with holds, and in steps, with reaches down to 1e-14 of a travel.
   - A `tested claim` on `allocate` and on `step` says that no actuator, moved alone within its reach, could do noticeably more for the highest axes that it affects. It allows a miss of about 3e-5 of their range, and more if the request is far out of reach. It's tried on many of the calls that the tests make, and never in your program.
-- That putting stray effects where a rig has zeros changes no command, at the same marks, estimates and last commands.
+- That putting stray effects where a rig has zeros changes no command, at the same marks, holds, estimates and last commands.
 - That a step that's repeated arrives at `allocate`'s commands.
 - That the rounding in a reach is small, and that an output closes the right fraction of its distance.
 - That with no lags, `observe_step` learns exactly what `observe` does from the last commands.
@@ -126,14 +152,14 @@ On one core, bench/main.stet takes about 25 µs for a cycle of 6 axes and 8 actu
 None of these has been seen to happen. An update that came out as NaN would leave the estimate as it was, an output that rounded past either end of its way would be put at its command, and probing would leave an actuator alone if it was about to sway its share by more than half.
 
 ## Stray effects
-An actuator's influence on an axis is its effect times its longer travel. The strongest actuator on an axis is the one with the greatest influence as the rig was described, even if it has since weakened or been marked. An effect is stray if it's **under 1e-6 of the strongest actuator's,** both as an effect and as an influence. That covers cos(90°) in single precision, which is 4e-8.
+An actuator's influence on an axis is its effect times its longer travel. The strongest actuator on an axis is the one with the greatest influence as the rig was described, even if it has since weakened, or been marked or held. An effect is stray if it's **under 1e-6 of the strongest actuator's,** both as an effect and as an influence. That covers cos(90°) in single precision, which is 4e-8.
 
 Commands are chosen as if each stray effect were 0. So a real effect that small goes unused, and a request may be missed by what the stray effects deliver. `predicted`, `unmet` and `observe` use every effect as it was described, so `unmet` shows that miss.
 
 An effect that isn't stray counts in full, however much it costs a lower axis. That includes rounding error that a long travel makes up for, and any effect on an axis that has nothing but rounding errors. So **write 0 for an effect that should be 0,** where you can.
 
 ## Where precision runs out
-The solver takes an influence for rounding error if, at the estimated strengths, it's under 1e-11 of the greatest in use on its axis. So an actuator can go unused beside one whose effect and travel are both far larger. Close to that ratio, it can count for one request and not for the next.
+The solver takes an influence for rounding error if, at the estimated strengths, it's under 1e-11 of the greatest in use on its axis. So an actuator can go unused beside one whose effect and travel are both far larger. Close to that ratio, it can count for one request and not for the next. A held actuator's influence doesn't hide another's in that way, but a difference of under about 1e-11 of what it delivers may not be made up.
 
 With stray effects taken as 0, the tests find a possible request met to 1e-8 of each axis's range, and a higher axis may give up 1e-10 of its range for that. In a step, that's still the range between the limits, however short the reaches are.
 

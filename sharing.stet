@@ -114,6 +114,7 @@ spec fn is_for_axis(
     }
 }
 
+// The prover only sees this when it's apart from how the parts were made.
 proof fn same_remainder(wanted: F64, parts: [F64], others: [F64]) {
   require identical(parts, others)
   claim identical(wanted - math.sum(parts), wanted - math.sum(others))

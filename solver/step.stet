@@ -223,6 +223,7 @@ pub fn best_step(tiers: [Tier], point: [F64], is_held: [Bool]) -> Step {
 
   var basis = List<Row>(), unmet = List<List<Row>>()
   for tier in tiers {
+    // Every row, met or not, splits its columns in the same way.
     invariant have_shape(basis, free.size, held.size)
     invariant every left in unmet { have_shape(left, free.size, held.size) }
 
