@@ -120,6 +120,8 @@ An actuator delivers `effect[axis] * strength * (command - neutral)` on each axi
 On one core, bench/main.stet takes about 25 µs for a cycle of 6 axes and 8 actuators at their limits, 9 ms for 20 and 100, and 0.5 s for 50 and 500. A request that's easy to meet is 3 to 70 times quicker. A step in which the rates matter solves twice, and takes up to about twice those times, even for an easy request. Many one-way actuators are the slow case, when each axis has its own priority and most ask for 0. That has taken 0.1 s for 40 axes and 80 actuators, and 15 s for 100 and 200.
 
 ## What's proved
+The proofs don't show that the commands come close to your request, or that the estimates are right. Both are only tested.
+
 - No call panics, short of running out of memory, and `allocate`, `observe`, `step` and `observe_step` always end.
 - Every command and output is within its actuator's limits, and so is never NaN.
 - An actuator that's marked as failed gets exactly its neutral value, and only `mark_failed` and `mark_working` change a mark.
@@ -132,11 +134,12 @@ On one core, bench/main.stet takes about 25 µs for a cycle of 6 axes and 8 actu
 - Every estimate starts at 1, and is always from 0.001 to 2.
 - `predicted` follows the formula above at the estimated strengths, and `unmet` is the request less `predicted`. `observe` returns the measurements less the same prediction, made before it learns, and `observe_step` does so for the outputs.
 - The suspects are exactly the unmarked actuators whose estimates are below `suspect_below`, in order and with those estimates.
-- `Allocator.new` accepts exactly the descriptions whose sizes match, whose numbers are in range and whose travels are all under 1e9. Every other call refuses all invalid arguments and accepts all valid ones, except that `allocate` and `step` could fail with `:unsolved`, and `is_failed` and `held_at` refuse nothing. A call that's refused changes nothing.
-- The problem that's made from a request has each axis once, ranked by priority, with its own request and weight and the estimated strengths. It has 0 for each stray effect, and every other as it was described. What the held actuators deliver is taken off each request. The proof stops there: listing those actuators and their commands, the problem's bounds, and rescaling and solving it, are only tested.
+- `Allocator.new` accepts exactly the descriptions whose sizes match, whose numbers are in range and whose travels are all under 1e9.
+- Every other call refuses invalid arguments, apart from `is_failed` and `held_at`, which refuse nothing. Valid arguments are accepted, unless `allocate` or `step` fails with `:unsolved`. A call that's refused changes nothing.
+- A request is set out for the solver with each axis once, in order of priority, and with its own weight. It uses the estimated strengths and the effects as described, with 0 for each stray one.
 
 ## What's only tested
-- That a request is met if it can be, that lower priorities give way first, and that the work is spread evenly. These are about the rig with its stray effects taken as 0.
+- That a request is met if it can be, that the others make up for a held actuator, that lower priorities give way first, and that the work is spread evenly. These are about the rig with its stray effects taken as 0. REVIEWS.md has cases in which the work isn't spread evenly.
   - `allocate` and `step` are compared with a model in exact arithmetic, on small rigs with weights, neutrals, uneven limits, marks, holds and learned strengths. For `allocate`, that's in units from 1e-286 to 1e24. Large rigs are only checked for consistency.
   - On rigs with faint effects, the highest axes have to get whatever can be delivered of them, and the top two have to come as close as they would alone. The first of those is also tried with holds, and in steps, with reaches down to 1e-14 of a travel.
   - A `tested claim` on `allocate` and on `step` says that no actuator, moved alone within its reach, could do noticeably more for the highest axes that it affects. It allows a miss of about 3e-5 of their range, and more if the request is far out of reach. It's tried on many of the calls that the tests make, and never in your program.
