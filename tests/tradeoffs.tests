@@ -1,16 +1,19 @@
 // An axis should only go without, and an actuator only work harder, where something gains by it.
 // Rounding is likeliest to hide that on rigs whose sizes differ, and whose actuators are alike.
 
-import effort { Actuator, Allocator }
+import effort { Actuator, Allocator, Axis, Learning }
+import math
+import random
+import ./exact { Puzzle, Wish }
 import ./near { near }
 import ./rigs { axis, with_rates }
 
 fn fan(effect: [F64]) -> Actuator { Actuator { effect, low: 0.0, high: 1.0 } }
 
 // Eight rotors in counter-rotating pairs, for lift, roll, pitch and yaw.
-fn aircraft() -> List<Actuator> {
-  [(80.0, 4.0), (-80.0, 4.0), (-80.0, -4.0), (80.0, -4.0)].flat_map(((roll, pitch)) => {
-    [0.3, -0.3].map(yaw => fan([400.0, roll, pitch, yaw]))
+fn aircraft(lift: F64 = 400.0, roll: F64 = 80.0, pitch: F64 = 4.0) -> List<Actuator> {
+  [(1.0, 1.0), (-1.0, 1.0), (-1.0, -1.0), (1.0, -1.0)].flat_map(((side, end)) => {
+    [0.3, -0.3].map(yaw => fan([lift, side * roll, end * pitch, yaw]))
   })
 }
 
@@ -43,4 +46,88 @@ test "paired rotors share the work of a request that can't be met, and steps end
   var ramped = Allocator.new(axes, aircraft().map(rotor => with_rates(rotor, 1.0, 1.0)))
   for _ in 0..1000 { _ = ramped.step(request, 0.02) }
   expect near(ramped.last_commands(), shared, 1e-4)
+}
+
+// Its effects and request are whole tenths, which floats round and the exact model doesn't. Each
+// limit is -1, 0 or 1.
+data Case { axes: List<Axis>, actuators: List<Actuator>, strengths: List<F64>, request: List<F64> }
+
+fn whole(value: F64) -> Int { value.round().to_int() else panic("it's small") }
+
+fn pick(edit rng: random.Rng, values: [F64]) -> F64 { values[rng.below(values.size)] }
+
+fn Case.allocator(self) -> Allocator {
+  var allocator = Allocator.new(@axes, @actuators, Learning { probing: false })
+  for i, strength in @strengths { allocator.reset_strength(i, strength) }
+
+  allocator
+}
+
+fn Case.expect_exact_commands(self) {
+  best = exact.best_point(Puzzle {
+    wishes: List.filled_by(@axes.size, at => Wish {
+      effects: @actuators.map(one => whole(10.0 * one.effect[at])),
+      goal: whole(10.0 * @request[at]),
+      priority: @axes[at].priority,
+    }),
+    lows: @actuators.map(one => whole(one.low)),
+    highs: @actuators.map(one => whole(one.high)),
+    strengths: @strengths,
+    units: @actuators.map(_ => 1),
+  })
+
+  expect near(@allocator().allocate(@request).commands, best, 1e-6)
+}
+
+// Asks again for each axis in turn, with the others of its own or a higher priority told to keep
+// what they got.
+fn Case.expect_nothing_missed_for_free(self) {
+  answer = @allocator().allocate(@request)
+  for favored, one in @axes {
+    var retry = Case { ..self, request: answer.predicted }
+    retry.request[favored] = @request[favored]
+    for at, other in @axes {
+      retry.axes[at] = axis(if at == favored { 1 } else { 2 * Int(other.priority >= one.priority) })
+    }
+
+    range = math.sum_of(@actuators, actuator => actuator.effect[favored].abs())
+    closest = retry.allocator().allocate(retry.request).unmet[favored]
+    expect answer.unmet[favored].abs() <= closest.abs() + 1e-6 * range
+  }
+}
+
+// It has a fifth axis that a rotor or two drive, and is often asked for more than it can do.
+fn random_flight(edit rng: random.Rng) -> Case {
+  (lift, roll) = (pick(edit rng, [20.0, 400.0, 1000.0]), pick(edit rng, [7.0, 80.0, 150.0]))
+  pitch = pick(edit rng, [1.0, 4.0, 80.0])
+  var rotors = aircraft(lift, roll, pitch)
+  for edit rotor in rotors {
+    rotor.effect.push(if rng.chance(0.15) { 10.0 } else { 0.0 })
+  }
+
+  are_tied = rng.chance(0.7)
+  Case {
+    axes: List.filled_by(5, at => axis(if are_tied { Int(at < 4) } else { rng.below(3) })),
+    actuators: rotors,
+    strengths: rotors.map(_ => 1.0),
+    request: [
+      lift * F64(rng.below(19)) / 2.0,
+      roll * F64(rng.below(33) - 16) / 2.0,
+      pitch * pick(edit rng, [0.0, 0.0, 0.5, -2.0]),
+      pick(edit rng, [0.0, 0.0, 0.1, -0.7]),
+      F64(rng.below(12)),
+    ],
+  }
+}
+
+test "on an aircraft, no axis is missed when it could come closer for free" {
+  set_time_limit(120s)
+  var rng = random.new(1)
+  for _ in 0..2000 { random_flight(edit rng).expect_nothing_missed_for_free() }
+}
+
+test "on an aircraft, the commands are the ones that exact arithmetic finds" {
+  set_time_limit(120s)
+  var rng = random.new(2)
+  for _ in 0..500 { random_flight(edit rng).expect_exact_commands() }
 }
