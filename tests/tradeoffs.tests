@@ -48,6 +48,24 @@ test "paired rotors share the work of a request that can't be met, and steps end
   expect near(ramped.last_commands(), shared, 1e-4)
 }
 
+fn tied_axes(weights: [F64]) -> List<Axis> { weights.map(weight => Axis { ..axis(1), weight }) }
+
+test "an aircraft's light axis is met when that costs the heavy ones nothing" {
+  heavy = each(1000.0, 10_000.0, 1e6, 1e30)
+  expect_answer(
+    Allocator.new(tied_axes([heavy, heavy, 1.0, 1.0]), aircraft()),
+    [600.0, 600.0, 0.0, 0.1],
+    [0.51603, 0.34936, 0.0, 0.0, 0.0, 0.0, 0.51603, 0.34936],
+    [-92.30769, 461.53846, 0.0, 0.0],
+  )
+}
+
+test "an actuator that only affects a light axis serves it, while heavy ones conflict" {
+  fans = [fan([1.0, 1.0, 1.0]), fan([0.0, 0.0, -1.0])]
+  allocator = Allocator.new(tied_axes([1e6, 1e6, each(1.0, 1e-300)]), fans)
+  expect_answer(allocator, [0.0, 1.0, 0.0], [0.5, 0.5], [-0.5, 0.5, 0.0])
+}
+
 // Its effects and request are whole tenths, which floats round and the exact model doesn't. Each
 // limit is -1, 0 or 1.
 data Case { axes: List<Axis>, actuators: List<Actuator>, strengths: List<F64>, request: List<F64> }
