@@ -1,10 +1,11 @@
 // A slow model of prioritized bounded least squares, in exact arithmetic, for small whole numbers.
 // It shares nothing with the solver. It minimizes one sum of squares, in which each priority weighs
-// 2^100 times the one below it and the variables' own squares weigh about 2^-124 of the lowest.
+// 2^100 times the one below it, and more by the spread of the weights. The variables' own squares
+// weigh about 2^-124 of the lowest.
 
 import big { Integer }
 
-pub data Wish { effects: List<Int>, goal: Int, priority: Size }
+pub data Wish { effects: List<Int>, goal: Int, priority: Size, weight: Int = 1 }
 
 // Every wish sees variable i multiplied by strengths[i]. Its own square is measured in units[i].
 pub data Puzzle {
@@ -27,11 +28,15 @@ fn normal_equations(puzzle: Puzzle) -> List<List<Integer>> {
   var multiple = 1
   for unit in puzzle.units { multiple *= unit }
 
+  heaviest = puzzle.wishes.map(wish => wish.weight).max() else 1
+  gap = 100 + 2 * (heaviest.to_radix(2).size - 1)
+  weights = puzzle.wishes.map(wish => Integer.from_int(wish.weight).pow(2).shl(gap * wish.priority))
+
   List.filled_by(n, i => List.filled_by(n + 1, j => {
     var total = Integer.from_int(0)
-    for wish in puzzle.wishes {
+    for at, wish in puzzle.wishes {
       product = wish.effects[i] * (if j < n { wish.effects[j] } else { wish.goal })
-      total = total.add(Integer.from_int(product).shl(100 * wish.priority))
+      total = total.add(weights[at].mul_int(product))
     }
 
     own_square = if i == j { (multiple / puzzle.units[i]).pow(2) } else { 0 }

@@ -67,7 +67,7 @@ test "an actuator that only affects a light axis serves it, while heavy ones con
 }
 
 // Its effects and request are whole tenths, which floats round and the exact model doesn't. Each
-// limit is -1, 0 or 1.
+// limit is -1, 0 or 1, and the model needs whole weights.
 data Case { axes: List<Axis>, actuators: List<Actuator>, strengths: List<F64>, request: List<F64> }
 
 fn whole(value: F64) -> Int { value.round().to_int() else panic("it's small") }
@@ -87,6 +87,7 @@ fn Case.expect_exact_commands(self) {
       effects: @actuators.map(one => whole(10.0 * one.effect[at])),
       goal: whole(10.0 * @request[at]),
       priority: @axes[at].priority,
+      weight: whole(@axes[at].weight),
     }),
     lows: @actuators.map(one => whole(one.low)),
     highs: @actuators.map(one => whole(one.high)),
@@ -148,4 +149,60 @@ test "on an aircraft, the commands are the ones that exact arithmetic finds" {
   set_time_limit(120s)
   var rng = random.new(2)
   for _ in 0..500 { random_flight(edit rng).expect_exact_commands() }
+}
+
+// Many actuators are another's twin or opposite on most axes, and many axes are another's twin.
+fn random_lookalikes(edit rng: random.Rng) -> Case {
+  count = 2 + rng.below(3)
+  var effects = List<List<F64>>()
+  for i in 0..2 + rng.below(5) {
+    var effect = List.filled_by(count, _ => F64(rng.below(7) - 3))
+    if i > 0 and rng.chance(0.5) {
+      (model, sign) = (effects[rng.below(i)], pick(edit rng, [1.0, -1.0]))
+      for at in 0..count {
+        if rng.chance(0.85) { effect[at] = sign * model[at] }
+      }
+    }
+
+    effects.push(effect)
+  }
+
+  (low, twin) = (pick(edit rng, [0.0, -1.0]), rng.below(count))
+  ranks = 1 + rng.below(3)
+  Case {
+    axes: List.filled_by(count + 1, _ => axis(rng.below(ranks))),
+    actuators: effects.map(effect => Actuator { effect: effect + [effect[twin]], low, high: 1.0 }),
+    strengths: effects.map(_ => 1.0),
+    request: List.filled_by(count + 1, _ => F64(rng.below(13) - 6) / 2.0),
+  }
+}
+
+// Each axis is light, or up to 10^decades times as heavy, or somewhere between.
+fn random_weighted(edit rng: random.Rng, decades: Int) -> Case {
+  var case = if rng.chance(0.5) { random_flight(edit rng) } else { random_lookalikes(edit rng) }
+  spread = 1 + rng.below(decades)
+  for edit one in case.axes {
+    power = [0, spread, spread, rng.below(spread)][rng.below(4)]
+    one.weight = pick(edit rng, [1.0, 1.0, 2.0, 7.0]) * (10.0).powi(power)
+  }
+
+  case
+}
+
+test "no axis is missed when it could come closer for free, however far apart the weights" {
+  set_time_limit(120s)
+  var rng = random.new(3)
+  (decades, lightest) = each((8, 1.0), (29, 1.0), (300, 1e-300))
+  for _ in 0..2000 {
+    var case = random_weighted(edit rng, decades)
+    for edit one in case.axes { one.weight *= lightest }
+
+    case.expect_nothing_missed_for_free()
+  }
+}
+
+test "with weights up to 1e15 apart, the commands are the ones that exact arithmetic finds" {
+  set_time_limit(120s)
+  var rng = random.new(4)
+  for _ in 0..1000 { random_weighted(edit rng, 15).expect_exact_commands() }
 }
