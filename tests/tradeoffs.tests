@@ -6,7 +6,7 @@ import math
 import random
 import ./exact { Puzzle, Wish }
 import ./near { near }
-import ./rigs { axis, with_rates }
+import ./rigs { axis, thruster, with_rates }
 
 fn fan(effect: [F64]) -> Actuator { Actuator { effect, low: 0.0, high: 1.0 } }
 
@@ -64,6 +64,37 @@ test "an actuator that only affects a light axis serves it, while heavy ones con
   fans = [fan([1.0, 1.0, 1.0]), fan([0.0, 0.0, -1.0])]
   allocator = Allocator.new(tied_axes([1e6, 1e6, each(1.0, 1e-300)]), fans)
   expect_answer(allocator, [0.0, 1.0, 0.0], [0.5, 0.5], [-0.5, 0.5, 0.0])
+}
+
+test "two fans don't push against each other on a sound rig" {
+  fans = [
+    fan([500.0, 0.0, 0.0]),
+    fan([0.0, 0.0, -200.0]),
+    fan([0.0, 200.0, 0.2]),
+    fan([0.0, -100.0, 0.0]),
+    fan([-2.0, 0.0, 200.0]),
+  ]
+
+  allocator = Allocator.new([axis(1), axis(1), axis(0)], fans)
+  expect_answer(allocator, [-1.0, 100.0, 100.2], [0.0, 0.0, 0.5, 0.0, 0.5005], [0.0, 0.0, 0.0])
+}
+
+// The second thruster is dead.
+fn crippled(priorities: [Int], effects: [List<F64>]) -> Allocator {
+  axes = priorities.map(priority => axis(priority))
+  var allocator = Allocator.new(axes, effects.map(effect => thruster(effect)))
+  allocator.reset_strength(1, 0.0)
+  allocator
+}
+
+test "beside a dead thruster, a small one takes a share that suits its size" {
+  allocator = crippled([1, 2, 5], [[0.0, -1.0, 2.0], [-1.0, 0.0, 1.0], [0.0, -100.0, 200.0]])
+  expect_answer(allocator, [-1.0, 100.0, -200.0], [-0.01, 0.0, -0.9999], [-1.0, 0.0, 0.0])
+}
+
+test "a dead thruster isn't run only to be canceled" {
+  allocator = crippled([0, 5, 1], [[2000.0, -1000.0, -1000.0], [2.0, -1.0, -1.0], [1.0, 3.0, 1.0]])
+  expect_answer(allocator, [1.0, 1.0, 0.0], [0.0005, 0.0, 0.5], [-0.5, 0.0, 0.0])
 }
 
 // Its effects and request are whole tenths, which floats round and the exact model doesn't. Each
