@@ -6,7 +6,7 @@ import math
 import random
 import ./exact { Puzzle, Wish }
 import ./near { near }
-import ./rigs { axis, thruster, with_rates }
+import ./rigs { axis, deliver, thruster, with_rates }
 
 fn fan(effect: [F64]) -> Actuator { Actuator { effect, low: 0.0, high: 1.0 } }
 
@@ -236,4 +236,26 @@ test "with weights up to 1e15 apart, the commands are the ones that exact arithm
   set_time_limit(120s)
   var rng = random.new(4)
   for _ in 0..1000 { random_weighted(edit rng, 15).expect_exact_commands() }
+}
+
+// One actuator has a far larger twin. The request is what some of the sound ones would deliver,
+// though an axis may ask for a little more or less.
+fn random_mixed_sizes(edit rng: random.Rng) -> Case {
+  axes = List.filled_by(3 + rng.below(2), _ => axis(rng.below(6)))
+  var effects = List.filled_by(2 + rng.below(2), _ => axes.map(_ => F64(rng.below(7) - 3)))
+  (twin, size) = (rng.below(effects.size), pick(edit rng, [100.0, 1000.0]))
+  effects.push(effects[twin].map(effect => size * effect))
+
+  low = pick(edit rng, [0.0, -1.0, -1.0])
+  actuators = effects.map(effect => Actuator { effect, low, high: 1.0 })
+  truth = List.filled_by(effects.size, i => if i < 2 { F64(rng.below(2)) } else { 1.0 })
+  var request = deliver(actuators, truth, actuators.map(_ => pick(edit rng, [low, 0.0, 0.5, 1.0])))
+  request[rng.below(axes.size)] += F64(rng.below(3) - 1)
+  Case { axes, actuators, strengths: truth.map(strength => max(strength, 0.001)), request }
+}
+
+test "with actuators of very different sizes, some dead, the commands are those of least effort" {
+  set_time_limit(120s)
+  var rng = random.new(each(0..5))
+  for _ in 0..2000 { random_mixed_sizes(edit rng).expect_exact_commands() }
 }
