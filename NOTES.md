@@ -4,13 +4,11 @@
 - **Who marks an actuator as failed?** The caller does. The package only lists suspects, since a bad sensor can make a good actuator look dead.
 - **Can two axes have the same priority?** Yes. They share a shortfall by weighted least squares.
 - **What counts as unused?** An actuator whose command is exactly its neutral value, or that is marked as failed. After a step that's its last command, even while its output runs down.
-- **Does a held actuator jump to its command in a step, if its rates don't allow that?** No. The ticket says that it goes to exactly that command, but rule 11 outranks it. So it ramps there from its last command as fast as its rates allow, and the others work around where it has got to. `allocate` ignores rates, and gives the held command at once.
-- **What does an actuator get if it's both held and marked as failed?** Neutral, since rule 2 outranks the ticket. It can still be held and released, and reads as held. The hold takes effect when it's put back.
 
 ## Rules that must always hold
 1. No actuator is ever told to go past its limits.
 2. An actuator that I marked as failed gets exactly its neutral value, until I say that it works.
-3. A request that can be met is met. If it can't be, no axis gives up anything for one of lower priority. In a step, it can be met if commands within reach can meet it. With actuators held, it can be met if the others can make up the difference. This is about the rig with its stray effects taken as 0, and an influence under 1e-11 of another's may go unused.
+3. A request that can be met is met. If it can't be, no axis gives up anything for one of lower priority, and none is missed when it could come closer at no cost to any of its own or a higher priority. In a step, it can be met if commands within reach can meet it. With actuators held, it can be met if the others can make up the difference. This is about the rig with its stray effects taken as 0, and an influence under 1e-11 of another's may go unused.
 4. The unmet part is my request, less what the commands are predicted to deliver.
 5. An actuator's strength estimate never changes while it sits unused, unless I set it myself.
 6. An actuator that weakens is found out, and its share moves to the rest. But while a held actuator's command and the request are both steady, its loss may be blamed on the others.
@@ -21,12 +19,12 @@
 11. In a step, no unmarked actuator's command moves faster than its rates allow, to within rounding.
 12. With no rates given, a step's commands are exactly an ordinary allocation's.
 13. One step, repeated with nothing between, arrives at the ordinary allocation's commands and stays there, to within rounding or the solver's resolution.
-14. A held actuator gets exactly the command that it's held at, except where rule 2 or rule 11 forbids that. Its command never depends on the request.
+14. A held actuator gets exactly the command that it's held at, except that a mark outranks a hold, and in steps it ramps there. Its command never depends on the request.
 15. Holding an actuator and then releasing it, with nothing between, changes no later answer, if it wasn't held before.
 16. Nothing but a release ends a hold. Neither a hold nor a release changes an estimate, a mark, a last command or an output.
+17. Among commands that come equally close to a request, the ones chosen have the least sum of squared efforts, apart from probing. An effort is a command's distance from neutral, as a fraction of the actuator's longer travel. So a weaker actuator is worked less.
 
 ## Other rules
-- Among commands that come equally close to a request, the ones chosen have the least sum of squared efforts, apart from probing. An effort is a command's distance from neutral, as a fraction of the actuator's longer travel. So a weaker actuator is worked less.
 - Of actuators with the same influence on an axis, the first that's listed is the strongest.
 - Only work that stands out from an axis's noise counts toward finding that an actuator has changed. One that's run now and then takes about as many uses to be found as one that runs all the time.
 - A suspect stays in use until it's marked, and is driven to its limit if the others can't meet a request.
@@ -34,7 +32,6 @@
 - Whatever is wrong with an actuator's limits or neutral, the error is `:bad_limits`, and its text asks for the real limits.
 - Effects, limits, requests and measurements have to be from -1e30 to 1e30, so that their products fit in a float.
 - No effect or weight is too small to be accepted, but an influence under about 1e-308 loses digits, as any float does.
-- Axes of equal priority share one sum of squares, so one whose weighted range is far smaller than another's is served less precisely. One that's under about 1e-90 of the largest is weighted as if it were that size.
 - Nothing is learned from an axis while its noise, and what each actuator delivers on it, are all under about 1e-154.
 - `observe` refuses a command that's outside its actuator's limits.
 - `mark_working` keeps an actuator's estimate, and `reset_strength` keeps its mark.
@@ -45,4 +42,5 @@
 - When a request is at the very edge of what's possible, an actuator with about 1e-10 of another's influence, or a chain of two at 1e-6, can stop short of its ordinary command in repeated steps, or sway near it. That changes an axis by about 1e-11 of its range, though a lower axis can gain or lose more by it.
 - The others don't make up for a held actuator's stray effects, as rule 9 requires.
 - `set_commands` and `observe` accept any command within a held actuator's limits, and not just the one that it's held at.
+- A marked actuator can still be held and released, and reads as held.
 - An actuator that doesn't exist reads as not held.

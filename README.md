@@ -110,6 +110,7 @@ An actuator delivers `effect[axis] * strength * (command - neutral)` on each axi
 
 ## Using it well
 - **Priorities are strict,** and the higher number wins. A lower axis gives up any amount for the least gain on a higher one. For a compromise, give axes the same priority, and weights.
+- **Weights only decide who gives way when one axis has to.** No spread is too wide for a light axis to be served when that's free. But an axis whose weighted range is under about 1e-90 of a peer's is weighted as if it were that size, so weights don't decide between two such axes.
 - **Give real limits.** They set the scale of an actuator's effort, and there's no way to say "no limit". An actuator is refused if its longer travel, from neutral to a limit, is 1e9 or more. Limits that are under that but far too wide still make a failure slow to find.
 - **Err high on `noise`.** Whatever it doesn't cover is blamed on the actuators. Subtract steady loads such as buoyancy or drag from a measurement, pair it with the commands that caused it, and skip `observe` while the power or a sensor is off.
 - **The model is linear.** If thrust goes with the square of speed, let the command be thrust, and convert it afterward.

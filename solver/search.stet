@@ -5,6 +5,7 @@
 // arriving releases one that is pulled away from its bound. When none is, the point is the best
 // one.
 
+import ./rough { resolution }
 import ./step { Pull, Step, Tier }
 
 pub data Bounds { low: F64, high: F64 } where low <= high
@@ -18,7 +19,7 @@ fn first_blocker(point: [F64], change: [F64], bounds: [Bounds]) -> Blocker? {
   require point.size == bounds.size, change.size == bounds.size
   claim if result is some(blocker) { 0 <= blocker.variable < bounds.size }
 
-  slack = step.resolution * step.largest_magnitude(point)
+  slack = resolution * step.largest_magnitude(point)
   var first: Blocker? = none
   for variable, amount in change {
     if amount == 0.0 { continue }
@@ -132,7 +133,7 @@ pub fn solve(tiers: [Tier], bounds: [Bounds]) -> List<F64>? {
       places[pull.variable] = :free
       released = pull
     } else {
-      slack = step.resolution * step.largest_magnitude(point)
+      slack = resolution * step.largest_magnitude(point)
       return List.filled_by(bounds.size, i => bounds[i].snap(point[i], slack))
     }
   }

@@ -1,26 +1,21 @@
 // Solves a prioritized least-squares problem in which some variables are held still, and the rest
 // have no bounds. ./search calls this to find out which variables belong at their bounds.
 //
-// The tiers are reduced in order. A tier's equations lose whatever the tiers above have already
-// decided, and are then rotated into two kinds: those that the free variables can meet exactly,
-// which join an orthonormal basis, and those that no free variable affects. What's left unmet in
-// the second kind pulls on the held variables.
+// The tiers are reduced in order, by Gaussian elimination. A tier's equations lose whatever the
+// tiers above have already decided, and then fall into two kinds: pivots, which the free variables
+// could meet exactly and which join a basis, and blends of those. What's left unmet in the second
+// kind pulls on the held variables.
+//
+// Weights decide how the error is shared, but not whether a coefficient cancels. That's why these
+// equations aren't rotated, which would stir a trace of each light one into the heavy ones.
 
 import math
+import ./compromise { Blend }
+import ./rough { Rough, Roughs, resolution }
 
-// A number this small, relative to those that it came from, is taken for rounding error. Priorities
-// are strict, so without this an effect such as cos(90°), which is 6e-17 in floats, would make an
-// actuator drop its real work to help a higher axis.
-pub const resolution = 1e-11
-
-// The same for the goal of an equation that can be met. It's finer, since that goal is divided by a
-// coefficient that may be as small as `resolution`, and the tiers below have to live with the
-// result.
+// The `resolution` for the goal of an equation that can be met. It's finer, since that goal is
+// divided by a coefficient that may be faint, and the tiers below have to live with the result.
 const pivot_resolution = 1e-14
-
-// A chain of faint coefficients can multiply a goal until it overflows. A step this long is stopped
-// by a bound almost at once, so little but its sign matters.
-const max_goal = 1e120
 
 // Asks that the dot product of the coefficients and the variables be `goal`. If that's what is
 // left after a subtraction, `deducted` is the size of what was taken away, which sets its rounding.
@@ -45,16 +40,24 @@ pub data Step {
   pulls: List<Pull>,
 }
 
-// An equation on the change of the variables, with its coefficients split by whether they may move.
-// The scales are the sizes of the numbers that it came from, which bound its rounding error.
-type Row { free: List<F64>, held: List<F64>, goal: F64, scale: F64, goal_scale: F64 }
+// An equation on the change of the variables, with the free ones' coefficients first. `blend` has
+// its goal, and how much of each of its own tier's pivots has been subtracted from it.
+type Row { coefficients: Roughs, blend: Blend }
 
-spec fn Row.has_shape(self, free: Int, held: Int) -> Bool {
-  @free.size == free and @held.size == held
+// An equation that the step has to meet. Its largest free coefficient is in `column`, where every
+// later pivot has 0.
+type Pivot { coefficients: Roughs, goal: Rough, column: Size }
+
+spec fn is_basis(pivots: [Pivot], width: Int) -> Bool {
+  every pivot in pivots {
+    pivot.coefficients.values.size == width and pivot.column < width
+  }
 }
 
-spec fn have_shape(rows: [Row], free: Int, held: Int) -> Bool {
-  every row in rows { row.has_shape(free, held) }
+spec fn have_shape(rows: [Row], width: Int, shares: Int) -> Bool {
+  every row in rows {
+    row.coefficients.values.size == width and row.blend.shares.size == shares
+  }
 }
 
 pub fn largest_magnitude(values: [F64]) -> F64 {
@@ -76,73 +79,25 @@ fn add_scaled(edit values: [F64], factor: F64, others: [F64]) {
   for i in 0..values.size { values[i] += factor * others[i] }
 }
 
-fn rotate(edit xs: [F64], edit ys: [F64], cos: F64, sin: F64) {
-  require xs.size == ys.size
+// Subtracts the part of this row that the pivot decides, and returns how much of the pivot that is.
+fn Row.eliminate(edit self, pivot: Pivot) -> Rough {
+  proved require pivot.column < pivot.coefficients.values.size == @coefficients.values.size
+  claim @coefficients.values.size == old @coefficients.values.size
+  claim @blend.shares.size == old @blend.shares.size
 
-  for i in 0..xs.size {
-    (xs[i], ys[i]) = (cos * xs[i] + sin * ys[i], cos * ys[i] - sin * xs[i])
-  }
-}
-
-fn Row.drop_dust(edit self) {
-  claim @has_shape(old @free.size, old @held.size)
-
-  for edit value in @free { value = without_dust(value, @scale) }
-  for edit value in @held { value = without_dust(value, @scale) }
-}
-
-// Subtracts the part of this row that the basis has already decided.
-fn Row.reduce(edit self, basis: [Row]) {
-  proved require have_shape(basis, @free.size, @held.size)
-  claim @has_shape(old @free.size, old @held.size)
-
-  for row in basis {
-    overlap = math.dot(@free, row.free)
-    if overlap == 0.0 { continue }
-    add_scaled(edit @free, -overlap, row.free)
-    add_scaled(edit @held, -overlap, row.held)
-    @goal -= overlap * row.goal
-    @goal_scale = max(@goal_scale, @scale * row.goal.abs())
-  }
-}
-
-fn Row.normalize(edit self) {
-  claim @has_shape(old @free.size, old @held.size)
-
-  factor = 1.0 / math.dot(@free, @free).sqrt()
-  for edit value in @free { value *= factor }
-  for edit value in @held { value *= factor }
-  @goal = (factor * @goal).clamp(-max_goal, max_goal)
-}
-
-// Zeroes a free column of `other` by a Givens rotation, which keeps the sum of squared errors.
-fn Row.eliminate(edit self, edit other: Row, column: Int) {
-  proved require other.has_shape(@free.size, @held.size) and 0 <= column < @free.size
-  claim other.has_shape(@free.size, @held.size)
-  claim @has_shape(old @free.size, old @held.size)
-
-  if other.free[column] == 0.0 { return }
-  length = @free[column].hypot(other.free[column])
-  (cos, sin) = (@free[column] / length, other.free[column] / length)
-  rotate(edit @free, edit other.free, cos, sin)
-  rotate(edit @held, edit other.held, cos, sin)
-  (@goal, other.goal) = (cos * @goal + sin * other.goal, cos * other.goal - sin * @goal)
-  (@scale, other.scale) = rotated_scales(@scale, other.scale, cos, sin)
-  (@goal_scale, other.goal_scale) = rotated_scales(@goal_scale, other.goal_scale, cos, sin)
-  other.drop_dust()
-}
-
-fn rotated_scales(x: F64, y: F64, cos: F64, sin: F64) -> (F64, F64) {
-  (max(cos.abs() * x, sin.abs() * y), max(cos.abs() * y, sin.abs() * x))
+  share = @coefficients.eliminate(pivot.coefficients, pivot.column)
+  @blend.goal = @blend.goal.minus(share.times(pivot.goal))
+  share
 }
 
 // Returns the row and column of the largest free coefficient, unless they're all 0.
-fn find_pivot(rows: [Row]) -> (Int, Int)? {
-  claim if result is some((at, column)) { 0 <= at < rows.size and 0 <= column < rows[at].free.size }
+fn find_pivot(rows: [Row], free: Size) -> (Int, Int)? {
+  proved require every row in rows { free <= row.coefficients.values.size }
+  claim if result is some((at, column)) { 0 <= at < rows.size and 0 <= column < free }
 
   var pivot: (Int, Int)? = none, largest = 0.0
   for at, row in rows {
-    for column, value in row.free {
+    for column, value in row.coefficients.values[..free] {
       if value.abs() > largest { (pivot, largest) = ((at, column), value.abs()) }
     }
   }
@@ -150,62 +105,101 @@ fn find_pivot(rows: [Row]) -> (Int, Int)? {
   pivot
 }
 
-// Adds what the free variables can meet of a tier to the basis, and returns the rest.
-fn absorb(edit basis: List<Row>, take rows: List<Row>, free: Size, held: Size) -> List<Row> {
-  proved require have_shape(basis, free, held) and have_shape(rows, free, held)
-  claim have_shape(basis, free, held) and have_shape(result, free, held)
+// Moves the goal by its part of the tier's error, and makes the coefficient in `column` 1.
+fn Pivot.settle(edit self, overshoot: Rough) {
+  proved require @column < @coefficients.values.size
+  claim @coefficients.values.size == old @coefficients.values.size and @column == old @column
+
+  var goal = @goal.plus(overshoot)
+  if goal.value.abs() < pivot_resolution * goal.scale { goal.value = 0.0 }
+  size = @coefficients.values[@column]
+  @coefficients.divide(size)
+  @goal = goal.over(Rough(size))
+}
+
+// How fast the squared error of rows that can't be met falls as each variable rises.
+fn force_of_errors(take rows: List<Row>, overshoots: [Rough], width: Size) -> List<F64> {
+  proved require have_shape(rows, width, overshoots.size)
+  claim result.size == width
+
+  // The heaviest go first, so that where they cancel, a light one's force is still seen.
+  errors = rows.map(row => row.blend.error(overshoots))
+  order = List
+    .filled_by(rows.size, at => at)
+    .filter(at => errors[at].value != 0.0)
+    .sorted_by(at => {
+      -errors[at].value.abs() * largest_magnitude(rows[at].coefficients.values)
+    })
+
+  var forces = Roughs(List.filled(width, 0.0))
+  for at in order { forces.add(errors[at], rows[at].coefficients) }
+
+  forces.values
+}
+
+// Adds what the free variables can meet of a tier to the basis, and returns the force of the rest
+// on each variable.
+fn absorb(edit basis: List<Pivot>, take rows: List<Row>, free: Size, width: Size) -> List<F64> {
+  proved require free <= width and is_basis(basis, width) and have_shape(rows, width, 0)
+  claim is_basis(basis, width) and result.size == width
 
   for edit row in rows {
-    row.reduce(basis)
-    row.drop_dust()
+    for pivot in basis { _ = row.eliminate(pivot) }
   }
 
   above = basis.size
-  var decided = List<Row>()
-  while find_pivot(rows) is some((at, column)) {
-    invariant have_shape(basis, free, held) and have_shape(rows, free, held)
+  var blends = List<Blend>()
+  while find_pivot(rows, free) is some((at, column)) {
+    invariant is_basis(basis, width) and have_shape(rows, width, blends.size)
+    invariant basis.size == above + blends.size
+    invariant every k, blend in blends { blend.shares.size == k }
     decreases rows.size
 
-    var pivot = rows.swap_remove(at)
-    for edit row in rows { pivot.eliminate(edit row, column) }
-
-    if pivot.goal.abs() < pivot_resolution * pivot.goal_scale { pivot.goal = 0.0 }
-
-    // Rounding and dropped dust leave a trace of the tiers above in the coefficients, but not in
-    // the goal. So that's removed from them alone, before this tier's earlier pivots are.
-    var direction = copy pivot
-    direction.reduce(basis[..above])
-    direction.goal = pivot.goal
-    direction.reduce(basis[above..])
-
-    // If that was all there was, its direction is noise, and following it would undo those tiers.
-    // It then stays as it was, since subtracting its peers would change the tier's squared error.
-    if largest_magnitude(direction.free) < resolution * direction.scale {
-      decided.push(pivot)
-    } else {
-      direction.normalize()
-      basis.push(direction)
+    Row { coefficients, blend } = rows.swap_remove(at)
+    pivot = Pivot { coefficients, goal: blend.goal, column }
+    for edit row in rows {
+      share = row.eliminate(pivot)
+      row.blend.shares.push(share)
     }
+
+    basis.push(pivot)
+    blends.push(blend)
   }
 
-  rows.append(decided)
-  for edit row in rows { row.goal = without_dust(row.goal, row.goal_scale) }
+  for edit row in rows { row.blend.goal = row.blend.goal.cleaned() }
+  overshoots = compromise.overshoots(blends, rows.map(row => row.blend))
+  for k, overshoot in overshoots { basis[above + k].settle(overshoot) }
 
-  rows
+  force_of_errors(rows, overshoots, width)
 }
 
-// How fast the squared error of rows that can't be met falls as a held variable rises.
-fn force_of_errors(unmet: [Row], column: Int) -> F64 {
-  proved require every row in unmet { 0 <= column < row.held.size }
+// Returns the smallest free values that meet the basis, whose goals are measured from `start`.
+fn smallest_solution(basis: [Pivot], start: [F64]) -> List<F64> {
+  proved require every pivot in basis { start.size <= pivot.coefficients.values.size }
+  claim result.size == start.size
 
-  var force = 0.0, scale = 0.0
-  for row in unmet {
-    if row.held[column] == 0.0 or row.goal == 0.0 { continue }
-    force += row.held[column] * row.goal
-    scale += row.scale * row.goal.abs() + row.held[column].abs() * row.goal_scale
+  // They're a sum of the pivots, once those are orthonormal. The last goes first, so that each
+  // keeps its 1 and has a length of at least that.
+  var best = List.filled(start.size, 0.0), done = List<(List<F64>, F64)>()
+  for pivot in reverse basis {
+    invariant every (other, _) in done { other.size == start.size }
+
+    var direction = copy pivot.coefficients.values[..start.size]
+    var amount = pivot.goal.value + math.dot(direction, start)
+    for (other, other_amount) in done {
+      overlap = math.dot(direction, other)
+      if overlap == 0.0 { continue }
+      add_scaled(edit direction, -overlap, other)
+      amount -= overlap * other_amount
+    }
+
+    factor = 1.0 / math.dot(direction, direction).sqrt()
+    for edit value in direction { value *= factor }
+    add_scaled(edit best, factor * amount, direction)
+    done.push((direction, factor * amount))
   }
 
-  without_dust(force, scale)
+  best
 }
 
 // Finds the step from `point` that leaves the least squared error in each tier in turn, and then
@@ -219,56 +213,47 @@ pub fn best_step(tiers: [Tier], point: [F64], is_held: [Bool]) -> Step {
   variables = List.filled_by(point.size, i => i)
   free = variables.filter(i => not is_held[i])
   held = variables.filter(i => is_held[i])
+  order = free + held
   size = largest_magnitude(point)
 
-  var basis = List<Row>(), unmet = List<List<Row>>()
+  var basis = List<Pivot>(), forces = List<List<F64>>()
   for tier in tiers {
-    // Every row, met or not, splits its columns in the same way.
-    invariant have_shape(basis, free.size, held.size)
-    invariant every left in unmet { have_shape(left, free.size, held.size) }
+    invariant is_basis(basis, order.size)
+    invariant every list in forces { list.size == order.size }
 
-    rows = tier.map(equation => {
-      scale = largest_magnitude(equation.coefficients)
+    rows = tier.map(Equation { coefficients, goal, deducted } => {
+      scale = largest_magnitude(coefficients)
+      left = Rough {
+        value: goal - math.dot(coefficients, point),
+        scale: goal.abs() + deducted + scale * size,
+      }
+
+      // Priorities are strict, so a negligible effect would otherwise make an actuator drop its
+      // real work to help a higher axis.
       Row {
-        free: free.map(i => equation.coefficients[i]),
-        held: held.map(i => equation.coefficients[i]),
-        goal: equation.goal - math.dot(equation.coefficients, point),
-        scale,
-        goal_scale: equation.goal.abs() + equation.deducted + scale * size,
+        coefficients: Roughs(order.map(i => without_dust(coefficients[i], scale))),
+        blend: Blend { shares: [], goal: left },
       }
     })
 
-    unmet.push(absorb(edit basis, rows, free.size, held.size))
+    forces.push(absorb(edit basis, rows, free.size, order.size))
   }
 
-  // The smallest free values that meet the basis are a sum of its rows. The same sum over the held
-  // columns is where each held variable would have to be to do its fair share.
-  start = free.map(i => point[i])
-  var best = List.filled(free.size, 0.0), fair = List.filled(held.size, 0.0)
-  for row in basis {
-    amount = row.goal + math.dot(row.free, start)
-    add_scaled(edit best, amount, row.free)
-    add_scaled(edit fair, amount, row.held)
-  }
-
+  best = smallest_solution(basis, free.map(i => point[i]))
   reach = max(size, largest_magnitude(best))
   var change = List.filled(point.size, 0.0)
   for column, i in free { change[i] = without_dust(best[column] - point[i], reach) }
 
-  var pulls = List<Pull>()
-  for column, variable in held {
-    for tier in 0..=unmet.size {
-      force = if tier < unmet.size {
-        force_of_errors(unmet[tier], column)
-      } else {
-        without_dust(fair[column] - point[variable], reach)
-      }
+  // Each variable is pulled toward 0, and the basis passes the free ones' pulls on to the held.
+  var relief = Roughs((best + held.map(i => point[i])).map(value => -value))
+  for pivot in basis { _ = relief.eliminate(pivot.coefficients, pivot.column) }
+  forces.push(relief.values.map(force => without_dust(force, reach)))
 
-      if force != 0.0 {
-        pulls.push(Pull { variable, tier, force })
-        break
-      }
-    }
+  var pulls = List<Pull>()
+  for at, variable in held {
+    column = free.size + at
+    tier = forces.find_where(list => list[column] != 0.0) else continue
+    pulls.push(Pull { variable, tier, force: forces[tier][column] })
   }
 
   Step { change, pulls }
