@@ -97,6 +97,19 @@ test "a dead thruster isn't run only to be canceled" {
   expect_answer(allocator, [1.0, 1.0, 0.0], [0.0005, 0.0, 0.5], [-0.5, 0.0, 0.0])
 }
 
+// Roll's weight bends the compromise on pitch by about 2e-11, which is at the edge of rounding.
+test "a rotor that's turned back as it leaves a limit doesn't keep another from its share" {
+  rotors =
+    [0, 3, 4, 6, 1, 2, 7, 5].map(i => { fan([2, 3, 1, 0, 2].map(at => aircraft()[i].effect[at])) })
+
+  expect_answer(
+    Allocator.new(tied_axes([1e10, 1e10, 2100.0, 1.0, 1e10]), rotors),
+    [0.0, -0.4, -520.0, 1400.0, 12.0],
+    [0.0, 1.0, 0.08333, 0.0, 0.5, 1.0, 0.0, 0.91667],
+    [-6.0, 0.0, -320.0, 0.0, 6.0],
+  )
+}
+
 // Its effects and request are whole tenths, which floats round and the exact model doesn't. Each
 // limit is -1, 0 or 1, and the model needs whole weights.
 data Case { axes: List<Axis>, actuators: List<Actuator>, strengths: List<F64>, request: List<F64> }
