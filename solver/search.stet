@@ -50,18 +50,21 @@ fn goes_against(next: Step, pull: Pull) -> Bool {
   next.change[pull.variable] * pull.force < 0.0
 }
 
-// In exact arithmetic, a variable that was just released moves the way that it was pulled. But the
-// best step may seize on coefficients that were too faint to count a moment ago, and send it back
-// to its bound, so that its tier would go without. This returns a step that asks for less. It
-// leaves out the lower tiers, or failing that, the other variables.
-fn detour(tiers: [Tier], point: [F64], is_held: [Bool], pull: Pull) -> Step {
-  require is_held.size == point.size, 0 <= pull.variable < point.size
-  proved require every tier in tiers { step.has_width(tier, point.size) }
-  claim result.change.size == point.size
+// Frees the variable of the first pull that's new. Rounding can invent a pull that leads back to
+// where it began, so no release is tried twice from the same places.
+fn release(edit places: List<Place>, edit tried: Set<(List<Place>, Int)>, pulls: [Pull]) -> Pull? {
+  proved require every pull in pulls { 0 <= pull.variable < places.size }
+  claim places.size == old places.size
+  claim if result is some(pull) { 0 <= pull.variable < places.size }
 
-  higher = step.best_step(tiers[..min(pull.tier + 1, tiers.size)], point, is_held)
-  if not goes_against(higher, pull) { return higher }
-  step.best_step(tiers, point, List.filled_by(point.size, i => i != pull.variable))
+  for pull in pulls {
+    if tried.add((copy places, pull.variable)) {
+      places[pull.variable] = :free
+      return pull
+    }
+  }
+
+  none
 }
 
 // Puts a value that only rounding keeps from a bound, or from 0, exactly there.
@@ -84,9 +87,6 @@ pub fn solve(tiers: [Tier], bounds: [Bounds]) -> List<F64>? {
 
   var point = bounds.map(Bounds { low, high } => (0.0).clamp(low, high))
   var places = List.filled(bounds.size, Place.free)
-
-  // Rounding can invent a pull that leads back to where it began, so no release is tried twice from
-  // the same places.
   var tried = Set<(List<Place>, Int)>()
   var last_stop = List<F64>()
   var released: Pull? = none
@@ -94,13 +94,17 @@ pub fn solve(tiers: [Tier], bounds: [Bounds]) -> List<F64>? {
   // A search typically takes about a step for each variable.
   max_steps = bounds.size.saturating_mul(10 * bounds.size).saturating_add(100)
   for _ in 0..max_steps {
-    is_held = places.map(place => place != :free)
-    var next = step.best_step(tiers, point, is_held), is_detour = false
-    if released.take() is some(pull) and goes_against(next, pull) {
-      (next, is_detour) = (detour(tiers, point, is_held, pull), true)
-    }
-
+    next = step.best_step(tiers, point, places.map(place => place != :free))
     if not next.change.all(amount => amount.is_finite()) { return none }
+    pulls = next.pulls.filter(pull => is_inward(pull, places))
+
+    // In exact arithmetic, a variable that was just released moves the way that it was pulled. At
+    // the edge of rounding it can be sent straight back, and so would never be free together with
+    // another that it has to move with. So that one is released first.
+    if released.take() is some(pull) and goes_against(next, pull) {
+      released = release(edit places, edit tried, pulls)
+      if released is not none { continue }
+    }
 
     blocker = first_blocker(point, next.change, bounds)
     fraction = blocker?.fraction else 1.0
@@ -112,10 +116,6 @@ pub fn solve(tiers: [Tier], bounds: [Bounds]) -> List<F64>? {
       continue
     }
 
-    // A detour doesn't end at the best point, so its pulls mean nothing.
-    if is_detour { continue }
-    pulls = next.pulls.filter(pull => is_inward(pull, places))
-
     // The strongest pull of the highest tier is usually the quickest way on. If the last release
     // went nowhere, the first variable goes instead, which is Bland's rule against cycles. No
     // test is large enough to need it, but without it, 100 axes of one-way fans can take minutes.
@@ -125,14 +125,9 @@ pub fn solve(tiers: [Tier], bounds: [Bounds]) -> List<F64>? {
       pulls.sorted_by(pull => (pull.tier, -pull.force.abs()))
     }
 
-    release = order.first_where(pull => not tried.has((copy places, pull.variable)))
     last_stop = copy point
-
-    if release is some(pull) {
-      _ = tried.add((copy places, pull.variable))
-      places[pull.variable] = :free
-      released = pull
-    } else {
+    released = release(edit places, edit tried, order)
+    if released is none {
       slack = resolution * step.largest_magnitude(point)
       return List.filled_by(bounds.size, i => bounds[i].snap(point[i], slack))
     }
