@@ -53,7 +53,7 @@ pub fn solve(tiers: [Tier], bounds: [Bounds]) -> List<F64>? {
   for at, tier in tiers {
     if is_met(tier, point, noticeable) { continue }
     highest = merge(tiers[..=at], bounds.size)
-    if not is_met(highest, try search.solve([highest], bounds), negligible) { break }
+    if not is_met(highest, try search.solve_from([highest], bounds, point), negligible) { break }
     point = try search.solve([highest] + tiers[at + 1..], bounds)
   }
 

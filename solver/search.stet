@@ -12,6 +12,10 @@ pub data Bounds { low: F64, high: F64 } where low <= high
 
 type Place = free | at_low | at_high
 
+fn Bounds.place_of(self, value: F64) -> Place {
+  if value == @low { :at_low } else if value == @high { :at_high } else { :free }
+}
+
 // A free variable that meets a bound after `fraction` of a step.
 data Blocker { variable: Int, place: Place, fraction: F64 }
 
@@ -85,8 +89,29 @@ pub fn solve(tiers: [Tier], bounds: [Bounds]) -> List<F64>? {
   proved require every tier in tiers { step.has_width(tier, bounds.size) }
   claim if result is some(values) { values.size == bounds.size }
 
-  var point = bounds.map(Bounds { low, high } => (0.0).clamp(low, high))
-  var places = List.filled(bounds.size, Place.free)
+  start = bounds.map(Bounds { low, high } => (0.0).clamp(low, high))
+  search(tiers, bounds, start, List.filled(bounds.size, Place.free))
+}
+
+// The same, from a point within the bounds. It's quicker if that's the answer to a similar problem.
+pub fn solve_from(tiers: [Tier], bounds: [Bounds], start: [F64]) -> List<F64>? {
+  proved require start.size == bounds.size
+  proved require every tier in tiers { step.has_width(tier, bounds.size) }
+  claim if result is some(values) { values.size == bounds.size }
+
+  search(tiers, bounds, start, List.filled_by(bounds.size, i => bounds[i].place_of(start[i])))
+}
+
+fn search(
+  tiers: [Tier],
+  bounds: [Bounds],
+  take point: List<F64>,
+  take places: List<Place>,
+) -> List<F64>? {
+  proved require point.size == bounds.size and places.size == bounds.size
+  proved require every tier in tiers { step.has_width(tier, bounds.size) }
+  claim if result is some(values) { values.size == bounds.size }
+
   var tried = Set<(List<Place>, Int)>()
   var last_stop = List<F64>()
   var released: Pull? = none

@@ -1,6 +1,7 @@
 import random
 import /tests/exact { Puzzle, Wish }
 import /tests/near { near }
+import /tests/rigs { random_between }
 import ./step { Equation }
 
 // Small whole numbers make ties, repeated rows and answers on a bound common.
@@ -21,7 +22,7 @@ fn random_puzzle(edit rng: random.Rng) -> Puzzle {
   }
 }
 
-fn solve_puzzle(puzzle: Puzzle) -> List<F64>? {
+fn solve_puzzle(puzzle: Puzzle, start: List<F64>? = none) -> List<F64>? {
   tiers = [3, 2, 1, 0].map(priority => {
     puzzle.wishes.filter(wish => wish.priority == priority).map(wish => {
       Equation { coefficients: wish.effects.map(effect => F64(effect)), goal: F64(wish.goal) }
@@ -32,7 +33,7 @@ fn solve_puzzle(puzzle: Puzzle) -> List<F64>? {
     Bounds { low: F64(puzzle.lows[i]), high: F64(puzzle.highs[i]) }
   })
 
-  solve(tiers, bounds)
+  if start is some(point) { solve_from(tiers, bounds, point) } else { solve(tiers, bounds) }
 }
 
 test "the search finds the point that exact arithmetic does" {
@@ -56,6 +57,19 @@ test "the search finds that point too when the bounds leave out 0" {
     }
 
     expect solve_puzzle(puzzle) is some(point) and near(point, exact.best_point(puzzle))
+  }
+}
+
+test "the search finds that point too from anywhere within the bounds" {
+  set_time_limit(120s)
+  var rng = random.new(3)
+  for _ in 0..1000 {
+    puzzle = random_puzzle(edit rng)
+    start = List.filled_by(puzzle.lows.size, i => {
+      random_between(edit rng, F64(puzzle.lows[i]), F64(puzzle.highs[i]))
+    })
+
+    expect solve_puzzle(puzzle, start) is some(point) and near(point, exact.best_point(puzzle))
   }
 }
 
