@@ -198,6 +198,19 @@ pub spec fn Allocator.are_within_limits(self, commands: [F64]) -> Bool {
   @rig.are_within_limits(commands)
 }
 
+// Says that a marked actuator with a lag may still be delivering more than the axis's noise.
+pub spec fn Allocator.is_running_down_on(self, axis: Int) -> Bool {
+  require 0 <= axis < @rig.axes.size
+
+  any i, actuator in @actuators() {
+    offset = @outputs()[i] - actuator.neutral
+    @is_failed(i)
+      and actuator.lag > 0.0
+      and offset.abs() > 1e-4 * actuator.travel()
+      and (actuator.effect[axis] * offset * @strengths()[i]).abs() > @rig.axes[axis].noise
+  }
+}
+
 // Returns the commands that come closest to the request, which has a value for each axis. Among
 // those that come equally close, it picks the ones that spread the work most evenly. They're chosen
 // as if each stray effect were 0, but the prediction has every effect. It ignores rates and lags.

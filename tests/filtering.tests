@@ -5,7 +5,7 @@ import effort { Actuator, Allocator, Axis, Learning, Suspect }
 import math
 import random
 import ./near { near }
-import ./rigs { axis, deliver, random_actuators, with_random_rates }
+import ./rigs { axis, deliver, random_actuators, travel, with_random_rates }
 
 type Matrix = List<List<F64>>
 
@@ -98,7 +98,17 @@ fn Filter.measure(
   (surprise / expected.sqrt(), h.map(value => value / expected.sqrt()))
 }
 
-fn Filter.observe(edit self, commands: [F64], outputs: [F64], measured: [F64]) {
+// Says whether an axis is clear of marked actuators that are running down.
+fn Filter.is_clear(self, at: Int, offsets: [F64]) -> Bool {
+  for i, one in @actuators {
+    if not @failed[i] or one.lag == 0.0 or offsets[i].abs() / travel(one) <= 1e-4 { continue }
+    if (@reported()[i] * one.effect[at] * offsets[i]).abs() > @axes[at].noise { return false }
+  }
+
+  true
+}
+
+fn Filter.observe(edit self, commands: [F64], outputs: [F64], measured: [F64], is_step: Bool) {
   offsets = List.filled_by(commands.size, i => outputs[i] - @actuators[i].neutral)
   efforts = List.filled_by(commands.size, i => {
     Actuator { low, high, neutral, .. } = @actuators[i]
@@ -109,12 +119,15 @@ fn Filter.observe(edit self, commands: [F64], outputs: [F64], measured: [F64]) {
     }
   })
 
+  heard =
+    List.filled_by(measured.size, at => at).filter(at => not is_step or @is_clear(at, offsets))
   @let_drift(List.filled_by(efforts.size, i => {
+    if heard.all(at => @actuators[i].effect[at] == 0.0) { return 0.0 }
     if @means[i].abs() > 0.7 or @squares[i] > 2.5 { efforts[i] } else { 0.0 }
   }))
 
   var fits = List<(F64, List<F64>)>()
-  for at, value in measured { fits.push(@measure(at, offsets, efforts, value)) }
+  for at in heard { fits.push(@measure(at, offsets, efforts, measured[at])) }
 
   for i, effort in efforts {
     direction = fits.map(fit => fit.1[i])
@@ -196,7 +209,7 @@ fn expect_same_learning(seed: u32, uses_steps: Bool) {
 
     expect near(returned, surprises, 1e-6)
 
-    filter.observe(commands, outputs, measured)
+    filter.observe(commands, outputs, measured, uses_steps)
     expect near(allocator.strengths(), filter.reported(), 1e-7)
     for Suspect { actuator, uncertainty, .. } in allocator.suspects() {
       expect uncertainty.is_near(filter.covariance[actuator][actuator].sqrt(), 1e-7)
