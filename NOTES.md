@@ -11,7 +11,7 @@
 3. A request that can be met is met. If it can't be, no axis gives up anything for one of lower priority, and none is missed when it could come closer at no cost to any of its own or a higher priority. In a step, it can be met if commands within reach can meet it. With actuators held, it can be met if the others can make up the difference. This is about the rig with its stray effects taken as 0, and an influence under 1e-11 of another's may go unused.
 4. The unmet part is my request, less what the commands are predicted to deliver.
 5. An actuator's strength estimate never changes while it sits unused, unless I set it myself.
-6. An actuator that weakens is found out, and its share moves to the rest. But while a held actuator's command and the request are both steady, its loss may be blamed on the others.
+6. An actuator that weakens is found out, and its share moves to the rest. But while a held actuator's command and the request are both steady, its loss may be blamed on the others. README.md gives the other limits on this.
 7. A call that is refused changes nothing.
 8. No call panics.
 9. Putting stray effects where a rig has zeros changes no command, at the same marks, holds, estimates and last commands.
@@ -23,6 +23,7 @@
 15. Holding an actuator and then releasing it, with nothing between, changes no later answer, if it wasn't held before.
 16. Nothing but a release ends a hold. Neither a hold nor a release changes an estimate, a mark, a last command or an output.
 17. Among commands that come equally close to a request, the ones chosen have the least sum of squared efforts, apart from probing. An effort is a command's distance from neutral, as a fraction of the actuator's longer travel. So a weaker actuator is worked less.
+18. Observing a step learns nothing from an axis on which a marked actuator is still running down.
 
 ## Other rules
 - Of actuators with the same influence on an axis, the first that's listed is the strongest.
@@ -35,6 +36,7 @@
 - Nothing is learned from an axis while its noise, and what each actuator delivers on it, are all under about 1e-154.
 - `observe` refuses a command that's outside its actuator's limits.
 - `mark_working` keeps an actuator's estimate, and `reset_strength` keeps its mark.
+- While all of an actuator's axes are passed over by rule 18, its uncertainty stays as it is too.
 - Marking an actuator leaves its last command and its output alone until the next step. So if it's put back before then, it ramps from where it was.
 - A marked actuator's last command can be set to any value within its limits. It gets neutral in the next step.
 - Observing a step is allowed before the first one, and more than once. Each time, it goes by the last commands and the outputs as they stand.

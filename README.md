@@ -65,6 +65,7 @@ fn main() {
 - **A marked actuator** gets neutral at once, whatever its rates, and ramps from its last command when it's put back.
 - **An output** is the command that an actuator is really acting at. In each step, it closes the fraction `1 - exp(-seconds / lag)` of its distance to the command. Lag changes no command, and `predicted` and `unmet` are about the commands.
 - **`observe_step`** compares the measurements with what the outputs would deliver. An actuator that's marked, or whose last command is neutral, keeps its estimate even while its output runs down.
+- **Nothing is learned from an axis while a marked actuator is running down on it,** since nobody can tell whether it coasts or has stopped dead. That's while it has a lag, its output is over 1e-4 of its longer travel from neutral, and that output would deliver more than the axis's noise at its estimated strength. So **a second failure on that axis is found that much later,** by up to about 9 times the lag. `observe_step` still returns the difference there, and learns from the other axes.
 
 ## Holding an actuator by hand
 To give one actuator a command of your own, hold it there. If you overwrite its command afterward instead, nothing makes up for the difference.
@@ -132,6 +133,7 @@ The proofs don't show that the commands come close to your request, or that the 
 - A step gives exactly `allocate`'s commands if no actuator has a rate, or if those are the last commands already.
 - A step's commands become the last commands, and each output moves to somewhere between where it was and its command. With no lag it equals the command. Only `step` and `set_commands` change either.
 - `observe` and `observe_step` never change the estimate of an actuator whose command is neutral, or that's marked as failed. The only other call that changes an estimate is `reset_strength`, for the actuator that it names.
+- While a marked actuator is running down on an axis, what `observe_step` is told of that axis makes no difference to the allocator.
 - Every estimate starts at 1, and is always from 0.001 to 2.
 - `predicted` follows the formula above at the estimated strengths, and `unmet` is the request less `predicted`. `observe` returns the measurements less the same prediction, made before it learns, and `observe_step` does so for the outputs.
 - The suspects are exactly the unmarked actuators whose estimates are below `suspect_below`, in order and with those estimates.

@@ -373,11 +373,14 @@ pub fn Allocator.observe(edit self, commands: [F64], measured: [F64]) -> List<F6
   }
 
   @check_commands(commands)
-  @learn(commands, commands, measured)
+  surprises = @surprises(commands, measured)
+  @learn(commands, commands, measured.map(value => some(value)))
+  surprises
 }
 
-// Learns from what was measured on each axis at the end of the latest step. Returns the
-// measurements less what the outputs should have delivered.
+// Learns from what was measured at the end of the latest step, on each axis where no marked
+// actuator is running down. Returns all the measurements less what the outputs should have
+// delivered.
 pub fn Allocator.observe_step(edit self, measured: [F64]) -> List<F64> fails Refusal {
   claim terminates
   claim succeeds == rig.are_axis_values(measured, @rig.axes.size)
@@ -394,7 +397,9 @@ pub fn Allocator.observe_step(edit self, measured: [F64]) -> List<F64> fails Ref
     }
   }
 
-  @learn(@last_commands, @outputs, measured)
+  surprises = @surprises(@outputs, measured)
+  @learn(@last_commands, @outputs, @clear_readings(measured))
+  surprises
 }
 
 // Gives the actuator its neutral value from now on, and its share to the rest.
@@ -529,25 +534,55 @@ fn Allocator.reaches(self, seconds: F64) -> List<Reach> {
   })
 }
 
-// The commands say which actuators are in use, and the outputs say what they deliver.
-fn Allocator.learn(edit self, commands: [F64], outputs: [F64], measured: [F64]) -> List<F64>
-    fails Refusal {
-  require commands.size == @rig.actuators.size, outputs.size == commands.size
+fn Allocator.surprises(self, outputs: [F64], measured: [F64]) -> List<F64> fails Refusal {
+  require outputs.size == @rig.actuators.size
 
   @check_axis_values(measured)
-  predicted = @rig.predict(outputs, @strengths())
+  difference(measured, @rig.predict(outputs, @strengths()))
+}
+
+// Nobody can tell whether a marked actuator coasts or stops dead, so there's no reading for an axis
+// on which that would show.
+fn Allocator.clear_readings(self, measured: [F64]) -> List<F64?> {
+  require measured.size == @rig.axes.size
+  claim result.size == measured.size and every at, value in measured {
+    identical(result[at], if @is_running_down_on(at) { none } else { some(value) })
+  }
+
+  var readings: List<F64?> = measured.map(value => some(value))
+  for i, actuator in @rig.actuators {
+    if not (@failed[i] and motion.is_running_down(actuator, @outputs[i])) { continue }
+    for at, axis in @rig.axes {
+      delivered = actuator.effect[at] * (@outputs[i] - actuator.neutral) * @strengths()[i]
+      if delivered.abs() > axis.noise { readings[at] = none }
+    }
+  }
+
+  readings
+}
+
+// The commands say which actuators are in use, and the outputs say what they deliver.
+fn Allocator.learn(edit self, commands: [F64], outputs: [F64], readings: [F64?]) {
+  require commands.size == @rig.actuators.size, outputs.size == commands.size
+  require readings.size == @rig.axes.size
+
   is_used = List.filled_by(commands.size, i => {
     not @failed[i] and commands[i] != @rig.actuators[i].neutral
   })
 
-  is_stale = List.filled_by(commands.size, i => is_used[i] and @misfits[i].is_alarming())
+  // An alarm can't be calmed without a reading, so it would go on until all was forgotten.
+  is_stale = List.filled_by(commands.size, i => {
+    is_used[i] and @misfits[i].is_alarming() and shows_in(readings, @rig.actuators[i])
+  })
+
   if is_stale.has(true) { @estimator.forget(@staleness(outputs, is_stale)) }
 
   var evidence = List.filled(commands.size, Evidence.new())
   for at, axis in @rig.axes {
+    measured = readings[at] else continue
     contributions = @rig.contributions(at, outputs)
     Surprise { amount, expected } =
-      @estimator.update(contributions, measured[at], axis.noise, is_used) else continue
+      @estimator.update(contributions, measured, axis.noise, is_used) else continue
     for i, contribution in contributions {
       evidence[i].add(contribution / expected, amount / expected)
     }
@@ -558,7 +593,12 @@ fn Allocator.learn(edit self, commands: [F64], outputs: [F64], measured: [F64]) 
   }
 
   @observations = @observations +% 1
-  difference(measured, predicted)
+}
+
+fn shows_in(readings: [F64?], actuator: Actuator) -> Bool {
+  require readings.size == actuator.effect.size
+
+  any at, reading in readings { reading is not none and actuator.effect[at] != 0.0 }
 }
 
 // The fraction to forget of what's known of each actuator. The harder one works, the likelier it is

@@ -3,7 +3,7 @@
 import effort { Actuator, Allocator }
 import math
 import ./near { near }
-import ./rigs { axis, fans }
+import ./rigs { axis, fans, thruster }
 
 // Two fans with a lag of 2 have run for 1000 steps when the first is marked. It either stops dead
 // or coasts. Returns the second's estimate at the mark, and after each of 1000 more steps.
@@ -39,4 +39,44 @@ test "marking a fan that coasts leaves the other's estimate at 1" {
 test "a second failure is found once the marked fan has run down" {
   estimates = estimates_after_mark(coasts: false, second_dies_at: 100)
   expect estimates[..=400].all(estimate => estimate >= 0.5) and estimates[500] < 0.5
+}
+
+test "an axis is only passed over while the marked output is off neutral, and above its noise" {
+  (lag, output, strength, noise, learns) = each(
+    (2.0, 2.5, 1.0, 4.9, false),
+    (2.0, 2.5, 1.0, 5.0, true),
+    (2.0, 1.5, 0.5, 2.4, false),
+    (2.0, 1.5, 0.5, 2.6, true),
+    (2.0, 2.00031, 1.0, 0.0, false),
+    (2.0, 2.00029, 1.0, 0.0, true),
+    (0.0, 2.5, 1.0, 0.1, true),
+  )
+
+  servo = Actuator { effect: [10.0, 0.0], low: -1.0, high: 3.0, neutral: 2.0, lag }
+  actuators = [servo, thruster([10.0, 0.0]), thruster([0.0, 10.0])]
+  var allocator = Allocator.new([axis(1, noise), axis(1)], actuators)
+  allocator.set_commands([output, 1.0, 1.0])
+  allocator.reset_strength(0, strength)
+  allocator.mark_failed(0)
+
+  // An ordinary observation ignores lags.
+  var ordinary = copy allocator
+  surprises = ordinary.observe([output, 1.0, 1.0], [5.0, 5.0])
+  expect ordinary.strengths()[1] < 1.0 and ordinary.strengths()[2] < 1.0
+
+  expect allocator.observe_step([5.0, 5.0]) == surprises
+  expect allocator.strengths()[1] == if learns { ordinary.strengths()[1] } else { 1.0 }
+  expect allocator.strengths()[2] == ordinary.strengths()[2]
+}
+
+test "nothing is forgotten of a suspect while its only axis is passed over" {
+  var allocator = Allocator.new([axis(1)], fans(2).map(fan => Actuator { ..fan, lag: 2.0 }))
+  for _ in 0..30 { _ = allocator.observe([0.0, 1.0], [10.0]) }
+  while allocator.suspects().is_empty() { _ = allocator.observe([0.0, 1.0], [0.0]) }
+  before = allocator.suspects()
+
+  allocator.set_commands([1.0, 1.0])
+  allocator.mark_failed(0)
+  for _ in 0..100 { _ = allocator.observe_step([0.0]) }
+  expect allocator.suspects() == before
 }

@@ -47,7 +47,12 @@ test "a marked fan's output isn't credited to the one that takes over" {
   _ = allocator.step([10.0], 1.0)
   expect near(allocator.observe_step([10.0]), [0.0]) and near(allocator.strengths(), [1.0, 1.0])
 
+  // Nor is a shortfall blamed on it, until the marked one has run down.
+  for _ in 0..100 { expect near(allocator.observe_step([8.0]), [-2.0]) }
+  expect allocator.strengths() == [1.0, 1.0]
+
   // A shortfall has to persist, or it's taken for a glitch.
+  _ = allocator.step([10.0], 7.0)
   for _ in 0..100 { _ = allocator.observe_step([8.0]) }
   expect allocator.strengths()[0] == 1.0 and allocator.strengths()[1] < 0.9
 }
