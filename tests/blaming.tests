@@ -1,6 +1,6 @@
 // A sound actuator mustn't look dead because of another's failure, or it would be switched off.
 
-import effort { Actuator, Allocator }
+import effort { Actuator, Allocator, Suspect }
 import math
 import ./near { near }
 import ./rigs { axis, fans, thruster }
@@ -79,4 +79,20 @@ test "nothing is forgotten of a suspect while its only axis is passed over" {
   allocator.mark_failed(0)
   for _ in 0..100 { _ = allocator.observe_step([0.0]) }
   expect allocator.suspects() == before
+}
+
+fn is_plainly_gone(suspect: Suspect) -> Bool { suspect.strength + 2.0 * suspect.uncertainty < 0.3 }
+
+test "a standby fan that took the blame isn't plainly gone once the duty fan is found dead" {
+  var allocator = Allocator.new([axis(1)], fans(2))
+  for _ in 0..30 { _ = allocator.observe([0.8, 0.0], [8.0]) }
+  for _ in 0..2 { _ = allocator.observe([0.8, 1.0], [10.0]) }
+  strength = allocator.strengths()[1]
+  for _ in 0..28 { _ = allocator.observe([0.8, 0.0], [0.0]) }
+
+  [duty, standby] = allocator.suspects()[..] else panic("both should be suspects")
+  expect is_plainly_gone(duty) and standby == Suspect { actuator: 1, strength, uncertainty: 0.2 }
+
+  _ = allocator.observe([0.0, 1.0], [10.0])
+  expect allocator.suspects().map(suspect => suspect.actuator) == [0]
 }
