@@ -211,6 +211,20 @@ pub spec fn Allocator.is_running_down_on(self, axis: Int) -> Bool {
   }
 }
 
+spec fn Allocator.is_suspected(self, actuator: Int) -> Bool {
+  @strengths()[actuator] < @learning.suspect_below and not @is_failed(actuator)
+}
+
+// Says that if an actuator has become a suspect since `before`, each suspect that the commands leave
+// unused is as uncertain as a new actuator.
+spec fn Allocator.doubts_idle_suspects(self, before: Allocator, commands: [F64]) -> Bool {
+  if any i in 0..commands.size { @is_suspected(i) and not before.is_suspected(i) } {
+    every i, actuator in @actuators() {
+      if @is_suspected(i) and commands[i] == actuator.neutral { @estimator.knows_nothing_of(i) }
+    }
+  }
+}
+
 // Returns the commands that come closest to the request, which has a value for each axis. Among
 // those that come equally close, it picks the ones that spread the work most evenly. They're chosen
 // as if each stray effect were 0, but the prediction has every effect. It ignores rates and lags.
@@ -372,6 +386,8 @@ pub fn Allocator.observe(edit self, commands: [F64], measured: [F64]) -> List<F6
     }
   }
 
+  claim if succeeds { @doubts_idle_suspects(old self, commands) }
+
   @check_commands(commands)
   surprises = @surprises(commands, measured)
   @learn(commands, commands, measured.map(value => some(value)))
@@ -396,6 +412,8 @@ pub fn Allocator.observe_step(edit self, measured: [F64]) -> List<F64> fails Ref
       identical(@strengths()[i], (old self).strengths()[i])
     }
   }
+
+  claim @doubts_idle_suspects(old self, @last_commands())
 
   surprises = @surprises(@outputs, measured)
   @learn(@last_commands, @outputs, @clear_readings(measured))

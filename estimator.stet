@@ -56,6 +56,10 @@ pub fn Estimator.uncertainty(self, actuator: Int) -> F64 {
   @covariance[actuator][actuator].sqrt()
 }
 
+pub spec fn Estimator.knows_nothing_of(self, actuator: Int) -> Bool {
+  @covariance[actuator][actuator] == 0.2 * 0.2
+}
+
 // How much strength an actuator seems to have lost. It may have been stronger than described.
 pub fn Estimator.loss(self, actuator: Int) -> F64 {
   require 0 <= actuator < @strengths.size

@@ -22,6 +22,7 @@ type Filter {
   axes: List<Axis>,
   actuators: List<Actuator>,
   drift: F64,
+  suspect_below: F64,
   failed: List<Bool>,
   strengths: List<F64>,
   covariance: Matrix,
@@ -31,11 +32,12 @@ type Filter {
   squares: List<F64>,
 }
 
-fn Filter.new(axes: [Axis], actuators: [Actuator], drift: F64) -> Filter {
+fn Filter.new(axes: [Axis], actuators: [Actuator], learning: Learning) -> Filter {
   Filter {
     axes,
     actuators,
-    drift,
+    drift: learning.drift,
+    suspect_below: learning.suspect_below,
     failed: actuators.map(_ => false),
     strengths: actuators.map(_ => 1.0),
     covariance: matrix(actuators.size, (i, j) => if i == j { 0.04 } else { 0.0 }),
@@ -126,6 +128,7 @@ fn Filter.observe(edit self, commands: [F64], outputs: [F64], measured: [F64], i
     if @means[i].abs() > 0.7 or @squares[i] > 2.5 { efforts[i] } else { 0.0 }
   }))
 
+  before = @reported()
   var fits = List<(F64, List<F64>)>()
   for at in heard { fits.push(@measure(at, offsets, efforts, measured[at])) }
 
@@ -138,6 +141,15 @@ fn Filter.observe(edit self, commands: [F64], outputs: [F64], measured: [F64], i
     @means[i] = (1.0 - share) * @means[i] + share * along
     @squares[i] = (1.0 - share) * @squares[i] + share * along * along
   }
+
+  // A new suspect puts the unused ones in doubt.
+  suspects = List
+    .filled_by(before.size, i => i)
+    .filter(i => not @failed[i] and @reported()[i] < @suspect_below)
+  if suspects.all(i => before[i] < @suspect_below) { return }
+  for i in suspects {
+    if commands[i] == @actuators[i].neutral { @reset(i, @strengths[i]) }
+  }
 }
 
 fn random_command(edit rng: random.Rng, actuator: Actuator) -> F64 {
@@ -145,7 +157,7 @@ fn random_command(edit rng: random.Rng, actuator: Actuator) -> F64 {
   actuator.low + 0.999 * rng.float() * (actuator.high - actuator.low)
 }
 
-fn expect_same_learning(seed: u32, uses_steps: Bool) {
+fn expect_same_learning(seed: u32, uses_steps: Bool, suspect_below: F64) {
   var rng = random.new(seed)
   axes = List.filled_by(1 + rng.below(3), _ => axis(rng.below(2), 0.05 + rng.float()))
   var actuators = random_actuators(edit rng, axes.size, 1 + rng.below(5))
@@ -155,9 +167,9 @@ fn expect_same_learning(seed: u32, uses_steps: Bool) {
     }
   }
 
-  learning = Learning { drift: [0.0, 0.01, 0.05, 0.15][rng.below(4)], suspect_below: 1.0 }
+  learning = Learning { drift: [0.0, 0.01, 0.05, 0.15][rng.below(4)], suspect_below }
   var allocator = Allocator.new(axes, actuators, learning)
-  var filter = Filter.new(axes, actuators, learning.drift)
+  var filter = Filter.new(axes, actuators, learning)
   var truth = actuators.map(_ => rng.float()), outputs = actuators.map(one => one.neutral)
 
   for _ in 0..100 {
@@ -218,10 +230,10 @@ fn expect_same_learning(seed: u32, uses_steps: Bool) {
 }
 
 test "an allocator learns what a plain filter does" (seed: u32) {
-  expect_same_learning(seed, false)
+  expect_same_learning(seed, false, each(1.0, 0.5))
 }
 
 test "from steps with lags, it learns what a plain filter does from the outputs" (seed: u32) {
   set_time_limit(120s)
-  expect_same_learning(seed, true)
+  expect_same_learning(seed, true, each(1.0, 0.5))
 }
