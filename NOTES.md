@@ -24,6 +24,7 @@
 16. Nothing but a release ends a hold. Neither a hold nor a release changes an estimate, a mark, a last command or an output.
 17. Among commands that come equally close to a request, the ones chosen have the least sum of squared efforts, apart from probing. An effort is a command's distance from neutral, as a fraction of the actuator's longer travel. So a weaker actuator is worked less.
 18. Observing a step learns nothing from an axis on which a marked actuator is still running down.
+19. When an observation makes an actuator a suspect, every other suspect that's unused in it keeps its estimate, and is left as uncertain as a new actuator.
 
 ## Other rules
 - Of actuators with the same influence on an axis, the first that's listed is the strongest.

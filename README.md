@@ -117,7 +117,8 @@ An actuator delivers `effect[axis] * strength * (command - neutral)` on each axi
 - **The model is linear.** If thrust goes with the square of speed, let the command be thrust, and convert it afterward.
 - **Commands may sway under a steady request.** While an actuator looks weaker than it was, or than described, work is shifted back and forth to find out which one it is, with no change to the prediction apart from stray effects. `Learning { probing: false }` turns that off.
 - **Actuators that always move together can't be told apart,** as with identical fans that are all at full power, or aren't probed. Their total is still learned, but the blame may fall on any of them or none, and `uncertainty` stays high.
-- **A suspect is only a suspect.** Even the example's test for one that's plainly gone picked a sound actuator in about 1 of 500 simulated rigs, in the worst of the settings tried. On rare occasions, one that's seldom run shares the blame when another dies, even with a low `uncertainty`.
+- **A suspect is only a suspect.** Even the example's test for one that's plainly gone picked a sound actuator in about 1 of 500 simulated rigs, in the worst of the settings tried.
+- **One that's seldom run can take the blame when another dies.** So when an observation makes an actuator a suspect, every other suspect that's unused in it keeps its estimate, but goes back to an `uncertainty` of 0.2. Sound or dead, **it may stay a suspect until it has run again,** and won't look plainly gone until then. Before the one that died is found, it can still have a low `uncertainty`.
 
 On one core, bench/main.stet takes about 25 µs for a cycle of 6 axes and 8 actuators at their limits, 9 ms for 20 and 100, and 0.5 s for 50 and 500. A request that's easy to meet is 3 to 70 times quicker. A step in which the rates matter solves twice, and takes up to about twice those times, even for an easy request. Many one-way actuators are the slow case, when each axis has its own priority and most ask for 0. That has taken 0.1 s for 40 axes and 80 actuators, and 15 s for 100 and 200.
 
@@ -134,6 +135,7 @@ The proofs don't show that the commands come close to your request, or that the 
 - A step's commands become the last commands, and each output moves to somewhere between where it was and its command. With no lag it equals the command. Only `step` and `set_commands` change either.
 - `observe` and `observe_step` never change the estimate of an actuator whose command is neutral, or that's marked as failed. The only other call that changes an estimate is `reset_strength`, for the actuator that it names.
 - While a marked actuator is running down on an axis, what `observe_step` is told of that axis makes no difference to the allocator.
+- When an observation makes an actuator a suspect, every suspect that's unused in it is left as uncertain as a new actuator.
 - Every estimate starts at 1, and is always from 0.001 to 2.
 - `predicted` follows the formula above at the estimated strengths, and `unmet` is the request less `predicted`. `observe` returns the measurements less the same prediction, made before it learns, and `observe_step` does so for the outputs.
 - The suspects are exactly the unmarked actuators whose estimates are below `suspect_below`, in order and with those estimates.

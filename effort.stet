@@ -215,12 +215,12 @@ spec fn Allocator.is_suspected(self, actuator: Int) -> Bool {
   @strengths()[actuator] < @learning.suspect_below and not @is_failed(actuator)
 }
 
-// Says that if an actuator has become a suspect since `before`, each suspect that the commands leave
-// unused is as uncertain as a new actuator.
+// Says that if an actuator has become a suspect since `before`, each suspect that the commands
+// leave unused is as uncertain as a new actuator.
 spec fn Allocator.doubts_idle_suspects(self, before: Allocator, commands: [F64]) -> Bool {
   if any i in 0..commands.size { @is_suspected(i) and not before.is_suspected(i) } {
     every i, actuator in @actuators() {
-      if @is_suspected(i) and commands[i] == actuator.neutral { @estimator.knows_nothing_of(i) }
+      if @is_suspected(i) and commands[i] == actuator.neutral { @estimator.is_fully_uncertain(i) }
     }
   }
 }
@@ -583,6 +583,12 @@ fn Allocator.clear_readings(self, measured: [F64]) -> List<F64?> {
 fn Allocator.learn(edit self, commands: [F64], outputs: [F64], readings: [F64?]) {
   require commands.size == @rig.actuators.size, outputs.size == commands.size
   require readings.size == @rig.axes.size
+  claim @doubts_idle_suspects(old self, commands)
+  claim every i, actuator in @rig.actuators {
+    if commands[i] == actuator.neutral or @failed[i] {
+      identical(@strengths()[i], (old self).strengths()[i])
+    }
+  }
 
   is_used = List.filled_by(commands.size, i => {
     not @failed[i] and commands[i] != @rig.actuators[i].neutral
@@ -595,6 +601,7 @@ fn Allocator.learn(edit self, commands: [F64], outputs: [F64], readings: [F64?])
 
   if is_stale.has(true) { @estimator.forget(@staleness(outputs, is_stale)) }
 
+  before = copy @strengths()
   var evidence = List.filled(commands.size, Evidence.new())
   for at, axis in @rig.axes {
     measured = readings[at] else continue
@@ -610,7 +617,32 @@ fn Allocator.learn(edit self, commands: [F64], outputs: [F64], readings: [F64?])
     if used { @misfits[i].record(evidence[i]) }
   }
 
+  @reconsider_suspects(before, is_used)
   @observations = @observations +% 1
+}
+
+// An idle suspect may only have taken the blame for a new one, and can't clear itself until it
+// runs.
+fn Allocator.reconsider_suspects(edit self, strengths_before: [F64], is_used: [Bool]) {
+  require strengths_before.size == @failed.size, is_used.size == @failed.size
+  claim identical(@strengths(), (old self).strengths())
+  claim if any i, before in strengths_before {
+    @is_suspected(i) and not (before < @learning.suspect_below)
+  } {
+    every i, used in is_used {
+      if @is_suspected(i) and not used { @estimator.is_fully_uncertain(i) }
+    }
+  }
+
+  suspects = @suspects()
+  if suspects.all(one => strengths_before[one.actuator] < @learning.suspect_below) { return }
+  for at, Suspect { actuator, .. } in suspects {
+    invariant every one in suspects[..at] {
+      is_used[one.actuator] or @estimator.is_fully_uncertain(one.actuator)
+    }
+
+    if not is_used[actuator] { @estimator.doubt(actuator) }
+  }
 }
 
 fn shows_in(readings: [F64?], actuator: Actuator) -> Bool {

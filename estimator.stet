@@ -56,7 +56,8 @@ pub fn Estimator.uncertainty(self, actuator: Int) -> F64 {
   @covariance[actuator][actuator].sqrt()
 }
 
-pub spec fn Estimator.knows_nothing_of(self, actuator: Int) -> Bool {
+// Says that the actuator is as uncertain as a new one.
+pub spec fn Estimator.is_fully_uncertain(self, actuator: Int) -> Bool {
   @covariance[actuator][actuator] == 0.2 * 0.2
 }
 
@@ -74,7 +75,23 @@ pub fn Estimator.reset(edit self, actuator: Int, strength: F64) {
   @strengths[actuator] = within_range(strength)
   @means[actuator] = strength
   @peaks[actuator] = max(@strengths[actuator], 1.0)
-  @forget(List.filled_by(@strengths.size, i => if i == actuator { 1.0 } else { 0.0 }))
+  @doubt(actuator)
+}
+
+// Leaves an actuator as uncertain as a new one, with the estimate that it has.
+pub fn Estimator.doubt(edit self, actuator: Int) {
+  require 0 <= actuator < @strengths.size
+  claim identical(@strengths, old @strengths) and @is_fully_uncertain(actuator)
+  claim every i in 0..@strengths.size {
+    if (old self).is_fully_uncertain(i) { @is_fully_uncertain(i) }
+  }
+
+  for i in 0..@strengths.size {
+    @covariance[i][actuator] = 0.0
+    @covariance[actuator][i] = 0.0
+  }
+
+  @covariance[actuator][actuator] = initial_variance
 }
 
 // Forgets a fraction of what's known of each strength, by blending its covariance with the initial
