@@ -88,7 +88,7 @@ fn main() {
 - **A held actuator gets exactly its command,** whatever the request, and probing doesn't sway it. The rest bring the total as close to the request as they can, even by pushing against it.
 - **A mark outranks a hold.** A marked actuator gets neutral, and its hold takes effect when it's put back. Only `release` ends a hold.
 - **Rates outrank a hold too.** In steps, a held actuator ramps from its last command as fast as its rates allow, and the rest work around where it has got to.
-- **It's learned from and suspected like any other.** But while its command and the request are both steady, **its loss may be blamed on the others.** The total is still learned. To try out a suspect, vary the command that it's held at, or the request.
+- **It's learned from and suspected like any other.** But while its command and the request are both steady, **its loss may be blamed on the others.** The total is still learned. To try out a suspect, vary the command that it's held at, or the request. With two or more held, varying the request may not find which of them died.
 
 ## The calls
 An actuator delivers `effect[axis] * strength * (command - neutral)` on each axis. Its strength starts at 1, and `neutral` is 0 unless you set it. Axes and actuators are known by their positions.
@@ -120,6 +120,12 @@ An actuator delivers `effect[axis] * strength * (command - neutral)` on each axi
 - **A suspect is only a suspect.** Even the example's test for one that's plainly gone picked a sound actuator in about 1 of 500 simulated rigs, in the worst of the settings tried.
 - **One that's seldom run can take the blame when another dies.** So when an observation makes an actuator a suspect, every other suspect that's unused in it keeps its estimate, but goes back to an `uncertainty` of 0.2. Sound or dead, **it may stay a suspect until it has run again,** and won't look plainly gone until then. Before the one that died is found, it can still have a low `uncertainty`.
 
+These are limits on what's learned:
+- **An actuator that sticks on isn't reported,** and its excess doesn't show as unmet. Only the difference that an observation returns shows it.
+- **A `drift` of 0 all but ends learning.**
+- **An actuator whose work is under the noise is very slow to be found.**
+- **One that recovers by itself can look plainly gone** until it's given real work.
+
 On one core, bench/main.stet takes about 25 µs for a cycle of 6 axes and 8 actuators at their limits, 9 ms for 20 and 100, and 0.5 s for 50 and 500. A request that's easy to meet is 3 to 70 times quicker. A step in which the rates matter solves twice, and takes up to about twice those times, even for an easy request. Many one-way actuators are the slow case, when each axis has its own priority and most ask for 0. That has taken 0.1 s for 40 axes and 80 actuators, and 15 s for 100 and 200.
 
 ## What's proved
@@ -144,8 +150,9 @@ The proofs don't show that the commands come close to your request, or that the 
 - A request is set out for the solver with each axis once, in order of priority, and with its own weight. It uses the estimated strengths and the effects as described, with 0 for each stray one.
 
 ## What's only tested
-- That a request is met if it can be, that the others make up for a held actuator, that lower priorities give way first, and that the work is spread evenly. These are about the rig with its stray effects taken as 0. REVIEWS.md has cases in which the work isn't spread evenly.
+- That a request is met if it can be, that the others make up for a held actuator, that lower priorities give way first, that no axis is missed when it could come closer at no cost to its own or a higher priority, and that the commands are otherwise those of least effort. These are about the rig with its stray effects taken as 0.
   - `allocate` and `step` are compared with a model in exact arithmetic, on small rigs with weights, neutrals, uneven limits, marks, holds and learned strengths. For `allocate`, that's in units from 1e-286 to 1e24. Large rigs are only checked for consistency.
+  - `allocate` is also compared with that model on eight-rotor aircraft, with weights up to 1e15 apart, and with actuators 1000 times apart in size, some of them dead. With weights up to 1e300 apart, each axis is asked for again by itself, and mustn't come closer for free.
   - On rigs with faint effects, the highest axes have to get whatever can be delivered of them, and the top two have to come as close as they would alone. The first of those is also tried with holds, and in steps, with reaches down to 1e-14 of a travel.
   - A `tested claim` on `allocate` and on `step` says that no actuator, moved alone within its reach, could do noticeably more for the highest axes that it affects. It allows a miss of about 3e-5 of their range, and more if the request is far out of reach. It's tried on many of the calls that the tests make, and never in your program.
 - That putting stray effects where a rig has zeros changes no command, at the same marks, holds, estimates and last commands.
@@ -162,7 +169,7 @@ None of these has been seen to happen. An update that came out as NaN would leav
 ## Stray effects
 An actuator's influence on an axis is its effect times its longer travel. The strongest actuator on an axis is the one with the greatest influence as the rig was described, even if it has since weakened, or been marked or held. An effect is stray if it's **under 1e-6 of the strongest actuator's,** both as an effect and as an influence. That covers cos(90°) in single precision, which is 4e-8.
 
-Commands are chosen as if each stray effect were 0. So a real effect that small goes unused, and a request may be missed by what the stray effects deliver. `predicted`, `unmet` and `observe` use every effect as it was described, so `unmet` shows that miss.
+Commands are chosen as if each stray effect were 0. So a real effect that small goes unused, even when it's all that's left, and a request may be missed by what the stray effects deliver. `predicted`, `unmet` and `observe` use every effect as it was described, so `unmet` shows that miss.
 
 An effect that isn't stray counts in full, however much it costs a lower axis. That includes rounding error that a long travel makes up for, and any effect on an axis that has nothing but rounding errors. So **write 0 for an effect that should be 0,** where you can.
 
@@ -171,4 +178,4 @@ The solver takes an influence for rounding error if, at the estimated strengths,
 
 With stray effects taken as 0, the tests find a possible request met to 1e-8 of each axis's range, and a higher axis may give up 1e-10 of its range for that. In a step, that's still the range between the limits, however short the reaches are.
 
-Commands that differ by only about 1e-11 of an axis's range look alike to the solver. So where the answer hangs on so little, a repeated step can stop short of `allocate`'s commands, or sway near them. And a command is a float, so it can't ramp by less than about 1e-16 of its size, or of its neutral, in a step.
+Commands that differ by only about 1e-11 of an axis's range look alike to the solver. So where the answer hangs on so little, as it can through a chain of faint effects, the commands may not be those of least effort, and a lower axis can gain or lose by it. A repeated step can then stop short of `allocate`'s commands, or sway near them. And a command is a float, so it can't ramp by less than about 1e-16 of its size, or of its neutral, in a step.

@@ -1,4 +1,5 @@
 # Reviews
+Each review describes the code of its day. The bugs below have since been fixed, and the owner's points are either fixed or given as limits in README.md.
 
 ## 2027-01-08, after holds were added
 I tried the package through a caller of my own:
