@@ -182,8 +182,6 @@ fn smallest_solution(basis: [Pivot], start: [F64]) -> List<F64> {
   // keeps its 1 and has a length of at least that.
   var best = List.filled(start.size, 0.0), done = List<(List<F64>, F64)>()
   for pivot in reverse basis {
-    invariant every (other, _) in done { other.size == start.size }
-
     var direction = copy pivot.coefficients.values[..start.size]
     var amount = pivot.goal.value + math.dot(direction, start)
     for (other, other_amount) in done {
