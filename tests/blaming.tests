@@ -69,6 +69,16 @@ test "an axis is only passed over while the marked output is off neutral, and ab
   expect allocator.strengths()[2] == ordinary.strengths()[2]
 }
 
+test "each marked fan is compared with the noise by itself" {
+  (first, measured, estimate) = each((0.06, 7.2, 0.6818), (0.11, 7.7, 1.0))
+  var allocator = Allocator.new([axis(1, 1.0)], fans(3).map(fan => Actuator { ..fan, lag: 2.0 }))
+  allocator.set_commands([first, 0.06, 1.0])
+  allocator.mark_failed(0)
+  allocator.mark_failed(1)
+  expect near(allocator.observe_step([measured]), [-4.0], 1e-4)
+  expect near(allocator.strengths(), [1.0, 1.0, estimate], 1e-4)
+}
+
 test "nothing is forgotten of a suspect while its only axis is passed over" {
   var allocator = Allocator.new([axis(1)], fans(2).map(fan => Actuator { ..fan, lag: 2.0 }))
   for _ in 0..30 { _ = allocator.observe([0.0, 1.0], [10.0]) }
@@ -95,4 +105,24 @@ test "a standby fan that took the blame isn't plainly gone once the duty fan is 
 
   _ = allocator.observe([0.0, 1.0], [10.0])
   expect allocator.suspects().map(suspect => suspect.actuator) == [0]
+}
+
+// Each suspect's position, strength and uncertainty, in one list.
+fn suspect_figures(allocator: Allocator) -> List<F64> {
+  allocator.suspects().flat_map(one => [F64(one.actuator), one.strength, one.uncertainty])
+}
+
+test "a suspect that's only coasting counts as unused, and is put back in doubt" {
+  coasting = Actuator { effect: [10.0, 0.0], low: 0.0, high: 1.0, lag: 2.0 }
+  other = Actuator { effect: [0.0, 10.0], low: 0.0, high: 1.0 }
+  var allocator = Allocator.new([axis(1), axis(1)], [coasting, other])
+  allocator.reset_strength(0, 0.3)
+  allocator.set_commands([1.0, 0.0])
+  _ = allocator.observe_step([3.0, 0.0])
+  expect near(suspect_figures(allocator), [0.0, 0.3, 0.01], 1e-4)
+
+  expect near(allocator.step([0.0, 10.0], 2.0).commands, [0.0, 1.0], 1e-4)
+  expect near(allocator.outputs(), [0.36788, 1.0], 1e-4)
+  _ = allocator.observe_step([1.1036, 4.5])
+  expect near(suspect_figures(allocator)[..5], [0.0, 0.3, 0.2, 1.0, 0.4514], 1e-4)
 }

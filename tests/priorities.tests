@@ -411,6 +411,18 @@ test "pairs of faint effects don't let the lowest axis take from the middle one"
   expect near(answer.predicted[..2], [-0.5, 0.8], 1e-4)
 }
 
+// This fails if `pivot_resolution` is as coarse as the solver's usual one.
+test "a tiny goal that hangs on a faint effect isn't dropped for the lower axes' sake" {
+  actuators = [
+    thruster([0.0, 0.001, 1.0, 0.0]),
+    thruster([0.00001, 1.0, 0.0, 2.0]),
+    thruster([1.0, 0.0, 0.00001, 1.0]),
+  ]
+
+  allocator = Allocator.new([axis(1), axis(0), axis(1), axis(0)], actuators)
+  expect near(allocator.allocate([0.0, 1.0, -1.0, -1.0]).commands, [-1.0, 0.0, 0.0], 1e-4)
+}
+
 test "the top axes come as close as they would alone, with effects around 1e-11" (seed: u32) {
   set_time_limit(120s)
   var rng = random.new(seed)

@@ -66,6 +66,20 @@ test "an actuator that only affects a light axis serves it, while heavy ones con
   expect_answer(allocator, [0.0, 1.0, 0.0], [0.5, 0.5], [-0.5, 0.5, 0.0])
 }
 
+// The heavy axes' forces cancel, and would hide the light ones' if those were added up first.
+test "light axes still move actuators off their limits where the heavy ones' pulls cancel" {
+  actuators = [
+    thruster([-1.0, -1.0, 1.0, 1.0, 0.0]),
+    fan([1.0, 2.0, 2.0, 2.0, 1.0]),
+    fan([0.0, 2.0, -1.0, -1.0, -1.0]),
+    thruster([-1.0, 0.0, 0.0, 1.0, 1.0]),
+  ]
+
+  allocator = Allocator.new(tied_axes([1e6, 1.0, 1e6, 1e6, 1.0]), actuators)
+  commands = allocator.allocate([-1.0, 0.0, -1.0, 2.0, 0.0]).commands
+  expect near(commands, [0.03774, 0.03774, 0.11321, 1.0], 1e-4)
+}
+
 test "two fans don't push against each other on a sound rig" {
   fans = [
     fan([500.0, 0.0, 0.0]),
