@@ -8,11 +8,10 @@ pub module
 // A control loop can't afford a panic. This covers every module that's imported below, too.
 must not panic
 
-import ./estimator { Estimator, Surprise, initial_uncertainty }
-import ./misfit { Evidence, Misfit }
+import ./learning/estimator { initial_uncertainty }
+import ./learning/learner { Learner }
 import ./motion { Reach }
 import ./priorities
-import ./probing
 import ./rig { Rig, is_in_range, max_magnitude, max_strength }
 import ./sharing
 
@@ -20,6 +19,7 @@ pub type Axis = rig.Axis
 pub type Actuator = rig.Actuator
 pub type Learning = rig.Learning
 pub type SetupError = rig.SetupError
+pub type Suspect = learner.Suspect
 
 // Why a call was refused. Each number is the position of an axis or an actuator.
 pub type Refusal =
@@ -48,9 +48,6 @@ Refusal is Shown {
   }
 }
 
-// An actuator that seems to have failed. `uncertainty` is the standard deviation of `strength`.
-pub data Suspect { actuator: Int, strength: F64, uncertainty: F64 }
-
 pub data Allocation {
   // A command for each actuator.
   commands: List<F64>,
@@ -63,29 +60,24 @@ pub data Allocation {
 
 pub type Allocator {
   rig: Rig,
-  learning: Learning,
-  estimator: Estimator,
-  misfits: List<Misfit>,
+  learner: Learner,
   failed: List<Bool>,
   holds: List<F64?>,
   last_commands: List<F64>,
   outputs: List<F64>,
-  // This only sets the phase of the probing, so it may wrap.
-  observations: Int = 0,
 }
-  claim @estimator.strengths.size == @rig.actuators.size and @failed.size == @rig.actuators.size
-  claim @misfits.size == @rig.actuators.size
+  claim @learner.strengths().size == @rig.actuators.size and @failed.size == @rig.actuators.size
   claim @holds.size == @rig.actuators.size and every i, actuator in @rig.actuators {
     if @holds[i] is some(command) { actuator.low <= command <= actuator.high }
   }
   claim @rig.are_within_limits(@last_commands) and @rig.are_within_limits(@outputs)
   claim every pub method {
-    identical(@rig, old @rig) and identical(@learning, old @learning)
+    identical(@rig, old @rig) and identical(@learner.settings, old @learner.settings)
   }
   claim every pub method except [mark_failed, mark_working] { @failed == old @failed }
   claim every pub method except [hold, release] { identical(@holds, old @holds) }
   claim every pub method except [observe, observe_step, reset_strength] {
-    identical(@estimator, old @estimator)
+    identical(@learner, old @learner)
   }
   claim every pub method except [step, set_commands] {
     identical(@last_commands, old @last_commands) and identical(@outputs, old @outputs)
@@ -106,7 +98,7 @@ pub fn Allocator.new(
 
   claim if succeeds { identical(result.actuators(), actuators) }
   claim if succeeds {
-    identical(result.rig.axes, axes) and identical(result.learning, learning)
+    identical(result.rig.axes, axes) and identical(result.learner.settings, learning)
   }
 
   claim if succeeds {
@@ -123,9 +115,7 @@ pub fn Allocator.new(
   if not (0.0 <= learning.suspect_below <= 1.0) { fail :bad_suspect_below }
   Allocator {
     rig: Rig.new(axes, actuators),
-    learning,
-    estimator: Estimator.new(actuators.size),
-    misfits: List.filled(actuators.size, Misfit.new()),
+    learner: Learner.new(actuators.size, learning),
     failed: List.filled(actuators.size, false),
     holds: List.filled(actuators.size, none),
     last_commands: actuators.map(actuator => actuator.neutral),
@@ -140,7 +130,7 @@ pub fn Allocator.strengths(self) -> [F64] {
   claim result.size == @actuators().size
   claim every strength in result { 0.001 <= strength <= 2.0 }
 
-  @estimator.strengths
+  @learner.strengths()
 }
 
 // Each actuator's command in the latest step, or from `set_commands`. It starts at neutral.
@@ -173,24 +163,10 @@ pub fn Allocator.suspects(self) -> List<Suspect> {
   claim every at in 1..result.size { result[at - 1].actuator < result[at].actuator }
   claim every i, strength in @strengths() {
     result.any(suspect => suspect.actuator == i)
-      == (strength < @learning.suspect_below and not @is_failed(i))
+      == (strength < @learner.settings.suspect_below and not @is_failed(i))
   }
 
-  var suspects = List<Suspect>()
-  for actuator, strength in @strengths() {
-    invariant every suspect in suspects {
-      0 <= suspect.actuator < actuator
-        and identical(suspect.strength, @strengths()[suspect.actuator])
-        and not @failed[suspect.actuator]
-        and @strengths()[suspect.actuator] < @learning.suspect_below
-    }
-
-    if strength < @learning.suspect_below and not @failed[actuator] {
-      suspects.push(Suspect { actuator, strength, uncertainty: @estimator.uncertainty(actuator) })
-    }
-  }
-
-  suspects
+  @learner.suspects(@failed)
 }
 
 // Says that there's one command for each actuator, and that it keeps to the actuator's limits.
@@ -202,27 +178,7 @@ pub spec fn Allocator.are_within_limits(self, commands: [F64]) -> Bool {
 pub spec fn Allocator.is_running_down_on(self, axis: Int) -> Bool {
   require 0 <= axis < @rig.axes.size
 
-  any i, actuator in @actuators() {
-    offset = @outputs()[i] - actuator.neutral
-    @is_failed(i)
-      and actuator.lag > 0.0
-      and offset.abs() > 1e-4 * actuator.travel()
-      and (actuator.effect[axis] * offset * @strengths()[i]).abs() > @rig.axes[axis].noise
-  }
-}
-
-spec fn Allocator.is_suspected(self, actuator: Int) -> Bool {
-  @strengths()[actuator] < @learning.suspect_below and not @is_failed(actuator)
-}
-
-// Says that if an actuator has become a suspect since `before`, each suspect that the commands
-// leave unused is as uncertain as a new actuator.
-spec fn Allocator.doubts_idle_suspects(self, before: Allocator, commands: [F64]) -> Bool {
-  if any i in 0..commands.size { @is_suspected(i) and not before.is_suspected(i) } {
-    every i, actuator in @actuators() {
-      if @is_suspected(i) and commands[i] == actuator.neutral { @estimator.is_fully_uncertain(i) }
-    }
-  }
+  @learner.is_running_down_on(axis, @rig, @failed, @outputs)
 }
 
 // Returns the commands that come closest to the request, which has a value for each axis. Among
@@ -386,11 +342,13 @@ pub fn Allocator.observe(edit self, commands: [F64], measured: [F64]) -> List<F6
     }
   }
 
-  claim if succeeds { @doubts_idle_suspects(old self, commands) }
+  claim if succeeds {
+    @learner.doubts_idle_suspects(old @learner, @rig, @failed, commands)
+  }
 
   @check_commands(commands)
   surprises = @surprises(commands, measured)
-  @learn(commands, commands, measured.map(value => some(value)))
+  @learner.learn(@rig, @failed, commands, commands, measured.map(value => some(value)))
   surprises
 }
 
@@ -413,10 +371,11 @@ pub fn Allocator.observe_step(edit self, measured: [F64]) -> List<F64> fails Ref
     }
   }
 
-  claim @doubts_idle_suspects(old self, @last_commands())
+  claim @learner.doubts_idle_suspects(old @learner, @rig, @failed, @last_commands())
 
   surprises = @surprises(@outputs, measured)
-  @learn(@last_commands, @outputs, @clear_readings(measured))
+  readings = @learner.usable_readings(@rig, @failed, @outputs, measured)
+  @learner.learn(@rig, @failed, @last_commands, @outputs, readings)
   surprises
 }
 
@@ -489,7 +448,7 @@ pub fn Allocator.reset_strength(edit self, actuator: Int, strength: F64 = 1.0) f
 
   @check_actuator(actuator)
   if not (0.0 <= strength <= max_strength) { fail :bad_strength }
-  @estimator.reset(actuator, strength)
+  @learner.reset(actuator, strength)
 }
 
 fn Allocator.allocate_within(self, request: [F64], reaches: [Reach]) -> Allocation fails Refusal {
@@ -559,112 +518,6 @@ fn Allocator.surprises(self, outputs: [F64], measured: [F64]) -> List<F64> fails
   difference(measured, @rig.predict(outputs, @strengths()))
 }
 
-// Nobody can tell whether a marked actuator coasts or stops dead, so there's no reading for an axis
-// on which that would show.
-fn Allocator.clear_readings(self, measured: [F64]) -> List<F64?> {
-  require measured.size == @rig.axes.size
-  claim result.size == measured.size and every at, value in measured {
-    identical(result[at], if @is_running_down_on(at) { none } else { some(value) })
-  }
-
-  var readings: List<F64?> = measured.map(value => some(value))
-  for i, actuator in @rig.actuators {
-    if not (@failed[i] and motion.is_running_down(actuator, @outputs[i])) { continue }
-    for at, axis in @rig.axes {
-      delivered = actuator.effect[at] * (@outputs[i] - actuator.neutral) * @strengths()[i]
-      if delivered.abs() > axis.noise { readings[at] = none }
-    }
-  }
-
-  readings
-}
-
-// The commands say which actuators are in use, and the outputs say what they deliver.
-fn Allocator.learn(edit self, commands: [F64], outputs: [F64], readings: [F64?]) {
-  require commands.size == @rig.actuators.size, outputs.size == commands.size
-  require readings.size == @rig.axes.size
-  claim @doubts_idle_suspects(old self, commands)
-  claim every i, actuator in @rig.actuators {
-    if commands[i] == actuator.neutral or @failed[i] {
-      identical(@strengths()[i], (old self).strengths()[i])
-    }
-  }
-
-  is_used = List.filled_by(commands.size, i => {
-    not @failed[i] and commands[i] != @rig.actuators[i].neutral
-  })
-
-  // An alarm can't be calmed without a reading, so it would go on until all was forgotten.
-  is_stale = List.filled_by(commands.size, i => {
-    is_used[i] and @misfits[i].is_alarming() and shows_in(readings, @rig.actuators[i])
-  })
-
-  if is_stale.has(true) { @estimator.forget(@staleness(outputs, is_stale)) }
-
-  before = copy @strengths()
-  var evidence = List.filled(commands.size, Evidence.new())
-  for at, axis in @rig.axes {
-    measured = readings[at] else continue
-    contributions = @rig.contributions(at, outputs)
-    Surprise { amount, expected } =
-      @estimator.update(contributions, measured, axis.noise, is_used) else continue
-    for i, contribution in contributions {
-      evidence[i].add(contribution / expected, amount / expected)
-    }
-  }
-
-  for i, used in is_used {
-    if used { @misfits[i].record(evidence[i]) }
-  }
-
-  @reconsider_suspects(before, is_used)
-  @observations = @observations +% 1
-}
-
-// An idle suspect may only have taken the blame for a new one, and can't clear itself until it
-// runs.
-fn Allocator.reconsider_suspects(edit self, strengths_before: [F64], is_used: [Bool]) {
-  require strengths_before.size == @failed.size, is_used.size == @failed.size
-  claim identical(@strengths(), (old self).strengths())
-  claim if any i, before in strengths_before {
-    @is_suspected(i) and not (before < @learning.suspect_below)
-  } {
-    every i, used in is_used {
-      if @is_suspected(i) and not used { @estimator.is_fully_uncertain(i) }
-    }
-  }
-
-  suspects = @suspects()
-  if suspects.all(one => strengths_before[one.actuator] < @learning.suspect_below) { return }
-  for at, Suspect { actuator, .. } in suspects {
-    invariant every one in suspects[..at] {
-      is_used[one.actuator] or @estimator.is_fully_uncertain(one.actuator)
-    }
-
-    if not is_used[actuator] { @estimator.doubt(actuator) }
-  }
-}
-
-fn shows_in(readings: [F64?], actuator: Actuator) -> Bool {
-  require readings.size == actuator.effect.size
-
-  any at, reading in readings { reading is not none and actuator.effect[at] != 0.0 }
-}
-
-// The fraction to forget of what's known of each actuator. The harder one works, the likelier it is
-// to be behind a misfit.
-fn Allocator.staleness(self, outputs: [F64], is_stale: [Bool]) -> List<F64> {
-  require outputs.size == @rig.actuators.size, is_stale.size == outputs.size
-  claim result.size == outputs.size and every i, stale in is_stale { stale or result[i] == 0.0 }
-
-  rate = (@learning.drift / initial_uncertainty).powi(2)
-  List.filled_by(outputs.size, i => {
-    if not is_stale[i] { return 0.0 }
-    actuator = @rig.actuators[i]
-    rate * ((outputs[i] - actuator.neutral).abs() / actuator.travel())
-  })
-}
-
 fn Allocator.effort_unit(self, actuator: Int) -> F64 {
   require 0 <= actuator < @failed.size
   claim result >= 0.0
@@ -675,10 +528,7 @@ fn Allocator.effort_unit(self, actuator: Int) -> F64 {
   }
 
   if @failed[actuator] or @holds[actuator] is not none { return 0.0 }
-  travel = @rig.actuators[actuator].travel()
-  if not @learning.probing { return travel }
-  uncertainty = @estimator.uncertainty(actuator)
-  travel * probing.lean(actuator, @estimator.loss(actuator), uncertainty, @observations)
+  @rig.actuators[actuator].travel() * @learner.lean(actuator)
 }
 
 fn Allocator.check_actuator(self, actuator: Int) fails Refusal {

@@ -123,11 +123,3 @@ pub fn follow(output: F64, command: F64, lag: F64, seconds: F64) -> F64 {
   // No input is known to round past either end, but that isn't proved, and one may be a limit.
   if min(output, command) <= moved <= max(output, command) { moved } else { command }
 }
-
-// An output only ever nears neutral, so it's taken to be there within this fraction of its travel.
-const at_rest = 1e-4
-
-// Says that an actuator that's told to stop may not have yet.
-pub fn is_running_down(actuator: Actuator, output: F64) -> Bool {
-  actuator.lag > 0.0 and (output - actuator.neutral).abs() > at_rest * actuator.travel()
-}

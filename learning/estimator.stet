@@ -5,7 +5,7 @@
 // its estimate alone.
 
 import math
-import ./rig { max_strength, min_strength }
+import ../rig { max_strength, min_strength }
 
 // The standard deviation of a strength about which nothing has been learned.
 pub const initial_uncertainty = 0.2
