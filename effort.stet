@@ -10,10 +10,10 @@ must not panic
 
 import ./learning/estimator { initial_uncertainty }
 import ./learning/learner { Learner }
-import ./motion { Reach }
+import ./motion
 import ./priorities
 import ./rig { Rig, is_in_range, max_magnitude, max_strength }
-import ./sharing
+import ./sharing { Role }
 
 pub type Axis = rig.Axis
 pub type Actuator = rig.Actuator
@@ -211,14 +211,14 @@ pub fn Allocator.allocate(self, request: [F64]) -> Allocation fails Refusal {
   claim if succeeds { identical(result.suspects, @suspects()) }
 
   // The solver's problem is made from this request, at the estimated strengths.
-  claim before sharing.commands_for(_, wanted, estimates, _, _) {
+  claim before sharing.commands_for(_, wanted, estimates, _) {
     identical(wanted, request) and identical(estimates, @strengths())
   }
 
   // Lower priorities give way first. The prover can't follow a search in floats this far.
-  tested claim if succeeds { @keeps_priorities(request, result.commands, @limits()) }
+  tested claim if succeeds { @keeps_priorities(request, result.commands, @roles()) }
 
-  @allocate_within(request, @limits())
+  @allocate_within(request, @roles())
 }
 
 // Allocates as `allocate` does, but among the commands that each actuator can get to from its last
@@ -266,7 +266,7 @@ pub fn Allocator.step(edit self, request: [F64], seconds: F64) -> Allocation fai
   }
 
   claim if succeeds { identical(result.suspects, @suspects()) }
-  claim before sharing.commands_for(_, wanted, estimates, _, _) {
+  claim before sharing.commands_for(_, wanted, estimates, _) {
     identical(wanted, request) and identical(estimates, (old self).strengths())
   }
 
@@ -290,16 +290,24 @@ pub fn Allocator.step(edit self, request: [F64], seconds: F64) -> Allocation fai
   }
 
   tested claim if succeeds {
-    @keeps_priorities(request, result.commands, (old self).reaches(seconds))
+    @keeps_priorities(
+      request,
+      result.commands,
+      (old self).roles_in_step((old self).roles(), seconds),
+    )
   }
 
   if not (0.0 < seconds <= max_magnitude) { fail :bad_seconds }
-  reaches = @reaches(seconds)
+  roles = @roles()
+  narrowed = @roles_in_step(roles, seconds)
 
   // The ordinary commands are the best of all, so they stand if they're within reach. A search in
   // narrower bounds rounds differently, and could walk a faint actuator away from them.
-  var answer = @allocate(request)
-  if not motion.is_within(answer.commands, reaches) { answer = @allocate_within(request, reaches) }
+  var answer = @allocate_within(request, roles)
+  if not sharing.are_within_reach(answer.commands, narrowed) {
+    answer = @allocate_within(request, narrowed)
+  }
+
   @last_commands = answer.commands
   @outputs = List.filled_by(@outputs.size, i => {
     motion.follow(@outputs[i], answer.commands[i], @rig.actuators[i].lag, seconds)
@@ -451,63 +459,63 @@ pub fn Allocator.reset_strength(edit self, actuator: Int, strength: F64 = 1.0) f
   @learner.reset(actuator, strength)
 }
 
-fn Allocator.allocate_within(self, request: [F64], reaches: [Reach]) -> Allocation fails Refusal {
-  proved require motion.are_reaches(reaches, @rig.actuators)
+fn Allocator.allocate_within(self, request: [F64], roles: [Role]) -> Allocation fails Refusal {
+  proved require sharing.are_roles(roles, @rig.actuators)
   claim if succeeds {
-    result.commands.size == reaches.size and motion.is_within(result.commands, reaches)
+    result.commands.size == roles.size and sharing.are_within_reach(result.commands, roles)
   }
 
   @check_axis_values(request)
-  units = List.filled_by(@failed.size, i => @effort_unit(i))
-  commands = sharing.commands_for(@rig, request, @strengths(), units, reaches) else fail :unsolved
+  commands = sharing.commands_for(@rig, request, @strengths(), roles) else fail :unsolved
   predicted = @rig.predict(commands, @strengths())
   Allocation { commands, predicted, unmet: difference(request, predicted), suspects: @suspects() }
 }
 
 // Says that no actuator, moved alone, could do noticeably more for the highest axes that it
 // affects.
-spec fn Allocator.keeps_priorities(
-  self,
-  request: [F64],
-  commands: [F64],
-  reaches: [Reach],
-) -> Bool {
+spec fn Allocator.keeps_priorities(self, request: [F64], commands: [F64], roles: [Role]) -> Bool {
   counted = sharing.without_strays(@rig)
-  every i, reach in reaches {
-    @is_failed(i)
-      or not priorities.could_do_better(counted, @strengths(), request, commands, i, reach)
+  every i, role in roles {
+    not priorities.could_do_better(counted, @strengths(), request, commands, i, role.reach())
   }
 }
 
-// The commands that each actuator may be given, if it takes no time to move.
-fn Allocator.limits(self) -> List<Reach> {
-  claim motion.are_reaches(result, @rig.actuators)
+// Each actuator's role, if it takes no time to move.
+fn Allocator.roles(self) -> List<Role> {
+  claim sharing.are_roles(result, @rig.actuators)
 
-  List.filled_by(@failed.size, i => {
-    limits = motion.limits(@rig.actuators[i])
-    if @failed[i] { limits } else { limits.narrowed_to(@holds[i]) }
-  })
-}
-
-// A marked actuator goes to neutral at once, so neither its rates nor its hold apply.
-fn Allocator.reaches(self, seconds: F64) -> List<Reach> {
-  proved require 0.0 < seconds <= 1e30
-  claim motion.are_reaches(result, @rig.actuators)
+  // An actuator that isn't marked or held takes a share, however weak it looks.
   claim every i, actuator in @rig.actuators {
-    identical(
-      result[i],
-      if @failed[i] {
-        motion.limits(actuator)
-      } else {
-        motion.reach(actuator, @last_commands[i], seconds).narrowed_to(@holds[i])
-      },
-    )
+    if @failed[i] {
+      identical(result[i], :fixed(actuator.neutral))
+    } else if @holds[i] is some(held) {
+      identical(result[i], :fixed(held))
+    } else if actuator.travel() >= 1e-30 {
+      result[i] is :movable(_, _)
+    }
   }
 
   List.filled_by(@failed.size, i => {
     actuator = @rig.actuators[i]
-    if @failed[i] { return motion.limits(actuator) }
-    motion.reach(actuator, @last_commands[i], seconds).narrowed_to(@holds[i])
+    if @failed[i] { return :fixed(actuator.neutral) }
+    if @holds[i] is some(held) { return :fixed(held) }
+    unit = actuator.travel() * @learner.lean(i)
+    if unit > 0.0 { :movable(motion.limits(actuator), unit) } else { :fixed(actuator.neutral) }
+  })
+}
+
+// Narrows the roles to what the rates allow. A marked actuator goes to neutral at once.
+fn Allocator.roles_in_step(self, roles: [Role], seconds: F64) -> List<Role> {
+  proved require sharing.are_roles(roles, @rig.actuators) and 0.0 < seconds <= 1e30
+  claim sharing.are_roles(result, @rig.actuators)
+  claim every i, actuator in @rig.actuators {
+    reach = motion.reach(actuator, @last_commands[i], seconds)
+    identical(result[i], if @failed[i] { roles[i] } else { roles[i].narrowed_to(reach) })
+  }
+
+  List.filled_by(roles.size, i => {
+    if @failed[i] { return roles[i] }
+    roles[i].narrowed_to(motion.reach(@rig.actuators[i], @last_commands[i], seconds))
   })
 }
 
@@ -516,19 +524,6 @@ fn Allocator.surprises(self, outputs: [F64], measured: [F64]) -> List<F64> fails
 
   @check_axis_values(measured)
   difference(measured, @rig.predict(outputs, @strengths()))
-}
-
-fn Allocator.effort_unit(self, actuator: Int) -> F64 {
-  require 0 <= actuator < @failed.size
-  claim result >= 0.0
-
-  // An actuator that isn't marked or held takes a share, however weak it looks.
-  claim if not @failed[actuator] and @holds[actuator] is none {
-    if @rig.actuators[actuator].travel() >= 1e-30 { result > 0.0 }
-  }
-
-  if @failed[actuator] or @holds[actuator] is not none { return 0.0 }
-  @rig.actuators[actuator].travel() * @learner.lean(actuator)
 }
 
 fn Allocator.check_actuator(self, actuator: Int) fails Refusal {

@@ -8,25 +8,6 @@ pub data Reach { low: F64, high: F64 }
 // The reach of an actuator that takes no time to move.
 pub fn limits(actuator: Actuator) -> Reach { Reach { low: actuator.low, high: actuator.high } }
 
-// Leaves only the command that's nearest to a hold, if there is one.
-pub fn Reach.narrowed_to(self, hold: F64?) -> Reach {
-  command = (hold else return self).clamp(@low, @high)
-  Reach { low: command, high: command }
-}
-
-// Says that each actuator has a reach, which isn't empty and keeps to its limits.
-pub spec fn are_reaches(reaches: [Reach], actuators: [Actuator]) -> Bool {
-  reaches.size == actuators.size and every i, actuator in actuators {
-    actuator.low <= reaches[i].low <= reaches[i].high <= actuator.high
-  }
-}
-
-pub fn is_within(commands: [F64], reaches: [Reach]) -> Bool {
-  require commands.size == reaches.size
-
-  every i, reach in reaches { reach.low <= commands[i] <= reach.high }
-}
-
 // Says that a command can move from `from` to `to` in that time, as far as floats can tell.
 pub spec fn keeps_to_rates(actuator: Actuator, from: F64, to: F64, seconds: F64) -> Bool {
   neutral = actuator.neutral

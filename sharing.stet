@@ -2,8 +2,8 @@
 //
 // Each actuator has one variable, its effort: how far its command is from neutral, in units of its
 // own. The solver keeps the sum of the efforts' squares small, so a larger unit draws a larger
-// share of the work, and a unit of 0 draws none. That leaves an actuator fixed, as near to neutral
-// as its reach allows, and the rest are asked for the request less what it delivers.
+// share of the work. A fixed actuator draws none, and the rest are asked for the request less what
+// it delivers.
 
 import math
 import ./motion { Reach }
@@ -18,29 +18,50 @@ import ./solver/step { Tier }
 // above cos(90°) in single precision, which is 4e-8.
 const stray_cutoff = 1e-6
 
-// An actuator that's fixed at a command of `neutral + offset`.
-data Fixed { actuator: Int, offset: F64 }
+// What an actuator can do for a request.
+pub type Role =
+  // It gets this command, whatever the request.
+  | fixed(F64)
+  // It may get any command within the reach, and its effort is measured in this unit.
+  | movable(Reach, F64)
 
-fn fixed_actuators(rig: Rig, units: [F64], reaches: [Reach]) -> List<Fixed> {
-  require units.size == rig.actuators.size, reaches.size == units.size
-  claim every one in result { 0 <= one.actuator < units.size }
-
-  var fixed = List<Fixed>()
-  for actuator, Reach { low, high } in reaches {
-    neutral = rig.actuators[actuator].neutral
-    if units[actuator] == 0.0 {
-      fixed.push(Fixed { actuator, offset: neutral.clamp(low, high) - neutral })
-    }
+// Every command that the actuator may get.
+pub fn Role.reach(self) -> Reach {
+  match self {
+    :fixed(command) => Reach { low: command, high: command }
+    :movable(reach, _) => reach
   }
+}
 
-  fixed
+// The role of an actuator that can only get to the commands in `reach`. A fixed one gets as near
+// to its command as it can.
+pub fn Role.narrowed_to(self, reach: Reach) -> Role {
+  match self {
+    :fixed(command) => :fixed(command.clamp(reach.low, reach.high))
+    :movable(_, unit) => :movable(reach, unit)
+  }
+}
+
+// Says that the role leaves the actuator a command, keeps to its limits, and has a real unit.
+pub spec fn Role.suits(self, actuator: Actuator) -> Bool {
+  actuator.low <= @reach().low <= @reach().high <= actuator.high
+    and if self is :movable(_, unit) { unit > 0.0 }
+}
+
+pub spec fn are_roles(roles: [Role], actuators: [Actuator]) -> Bool {
+  roles.size == actuators.size and every i, actuator in actuators { roles[i].suits(actuator) }
+}
+
+pub fn are_within_reach(commands: [F64], roles: [Role]) -> Bool {
+  require commands.size == roles.size
+
+  every i, role in roles { role.reach().low <= commands[i] <= role.reach().high }
 }
 
 fn effort_bounds(actuator: Actuator, reach: Reach, unit: F64) -> Bounds {
-  proved require actuator.has_valid_limits() and unit >= 0.0
+  proved require actuator.has_valid_limits() and unit > 0.0
   proved require actuator.low <= reach.low <= reach.high <= actuator.high
 
-  if unit == 0.0 { return Bounds { low: 0.0, high: 0.0 } }
   Bounds {
     low: (reach.low - actuator.neutral) / unit,
     high: (reach.high - actuator.neutral) / unit,
@@ -48,15 +69,21 @@ fn effort_bounds(actuator: Actuator, reach: Reach, unit: F64) -> Bounds {
 }
 
 // Converting an effort rounds, so the reach is applied again here, in the caller's own numbers.
-fn command_for(neutral: F64, reach: Reach, unit: F64, bounds: Bounds, effort: F64) -> F64 {
-  proved require reach.low <= reach.high
-  claim reach.low <= result <= reach.high
-  claim if unit == 0.0 and reach.low <= neutral <= reach.high { identical(result, neutral) }
+fn Role.command_for(self, neutral: F64, bounds: Bounds, effort: F64) -> F64 {
+  proved require @reach().low <= @reach().high
+  claim @reach().low <= result <= @reach().high
+  claim if self is :fixed(command) and command == neutral { identical(result, neutral) }
 
-  if (unit == 0.0 or effort == 0.0) and reach.low <= neutral <= reach.high { return neutral }
-  command = neutral + effort * unit
-  if effort <= bounds.low or command < reach.low { return reach.low }
-  if effort < bounds.high and command <= reach.high { command } else { reach.high }
+  match self {
+    // A hold at -0 is a hold at a neutral of 0, and gets the same sign.
+    :fixed(command) => if command == neutral { neutral } else { command }
+    :movable(reach, unit) => {
+      if effort == 0.0 and reach.low <= neutral <= reach.high { return neutral }
+      command = neutral + effort * unit
+      if effort <= bounds.low or command < reach.low { return reach.low }
+      if effort < bounds.high and command <= reach.high { command } else { reach.high }
+    }
+  }
 }
 
 // Says that an actuator's effect on an axis is only rounding error beside another's, as cos(90°)
@@ -87,30 +114,53 @@ pub spec fn without_strays(rig: Rig) -> Rig {
   rig.with_effects(effects)
 }
 
-// What each fixed actuator delivers on an axis, apart from a stray effect.
-spec fn fixed_parts(at: Int, rig: Rig, strengths: [F64], fixed: [Fixed]) -> [F64] {
-  require 0 <= at < rig.axes.size, strengths.size == rig.actuators.size
-  require every one in fixed { 0 <= one.actuator < strengths.size }
+// A fixed actuator, whose command is `neutral + offset`.
+data Load { actuator: Int, offset: F64 }
 
-  fixed.map(one => rig.counted_effect(one.actuator, at) * strengths[one.actuator] * one.offset)
+// What every axis's demand is made from. The roles are read once, into `units` and `loads`, since
+// the loops over each axis are much quicker on those. A fixed actuator's unit is 0.
+type Problem {
+  rig: read Rig,
+  request: [F64],
+  strengths: [F64],
+  units: List<F64>,
+  loads: List<Load>,
+}
+  claim @request.size == @rig.axes.size
+  claim @strengths.size == @rig.actuators.size and @units.size == @rig.actuators.size
+  claim every load in @loads { 0 <= load.actuator < @units.size }
+
+fn Problem.new(rig: Rig, request: [F64], strengths: [F64], roles: [Role]) -> Problem {
+  require request.size == rig.axes.size
+  require strengths.size == rig.actuators.size, roles.size == rig.actuators.size
+
+  var units = List.filled(roles.size, 0.0), loads = List<Load>()
+  for i, role in roles {
+    match role {
+      :fixed(command) =>
+        loads.push(Load { actuator: i, offset: command - rig.actuators[i].neutral })
+      :movable(_, unit) => units[i] = unit
+    }
+  }
+
+  Problem { rig, request, strengths, units, loads }
+}
+
+// What each fixed actuator delivers on an axis, apart from a stray effect.
+spec fn Problem.fixed_parts(self, at: Int) -> [F64] {
+  require 0 <= at < @rig.axes.size
+
+  @loads.map(one => @rig.counted_effect(one.actuator, at) * @strengths[one.actuator] * one.offset)
 }
 
 // Says that the demand asks for what the fixed actuators leave of the axis's request, with each
 // actuator at its estimated strength.
-spec fn is_for_axis(
-  demand: Demand,
-  at: Int,
-  rig: Rig,
-  request: [F64],
-  strengths: [F64],
-  units: [F64],
-  fixed: [Fixed],
-) -> Bool {
-  identical(demand.goal, request[at] - math.sum(fixed_parts(at, rig, strengths, fixed)))
-    and identical(demand.weight, rig.axes[at].weight)
-    and demand.coefficients.size == units.size
+spec fn Problem.is_demand_for(self, at: Int, demand: Demand) -> Bool {
+  identical(demand.goal, @request[at] - math.sum(@fixed_parts(at)))
+    and identical(demand.weight, @rig.axes[at].weight)
+    and demand.coefficients.size == @units.size
     and every i, coefficient in demand.coefficients {
-      identical(coefficient, rig.counted_effect(i, at) * strengths[i] * units[i])
+      identical(coefficient, @rig.counted_effect(i, at) * @strengths[i] * @units[i])
     }
 }
 
@@ -120,86 +170,61 @@ proof fn same_remainder(wanted: F64, parts: [F64], others: [F64]) {
   claim identical(wanted - math.sum(parts), wanted - math.sum(others))
 }
 
-fn demand_for(
-  at: Int,
-  rig: Rig,
-  request: [F64],
-  strengths: [F64],
-  units: [F64],
-  fixed: [Fixed],
-) -> Demand {
-  require 0 <= at < rig.axes.size, request.size == rig.axes.size
-  require strengths.size == rig.actuators.size, units.size == rig.actuators.size
-  proved require every one in fixed { 0 <= one.actuator < units.size }
-  claim is_for_axis(result, at, rig, request, strengths, units, fixed)
+fn Problem.demand_for(self, at: Int) -> Demand {
+  require 0 <= at < @rig.axes.size
+  claim @is_demand_for(at, result)
 
-  effects = real_effects(rig, at)
-  parts = fixed.map(one => effects[one.actuator] * strengths[one.actuator] * one.offset)
-  proof same_remainder(request[at], parts, fixed_parts(at, rig, strengths, fixed))
+  effects = real_effects(@rig, at)
+  parts = @loads.map(one => effects[one.actuator] * @strengths[one.actuator] * one.offset)
+  proof same_remainder(@request[at], parts, @fixed_parts(at))
   Demand {
-    coefficients: List.filled_by(units.size, i => effects[i] * strengths[i] * units[i]),
-    goal: request[at] - math.sum(parts),
+    coefficients: List.filled_by(@units.size, i => effects[i] * @strengths[i] * @units[i]),
+    goal: @request[at] - math.sum(parts),
     deducted: math.sum_of(parts, part => part.abs()),
-    weight: rig.axes[at].weight,
+    weight: @rig.axes[at].weight,
   }
 }
 
-fn tiers_for(
-  rig: Rig,
-  request: [F64],
-  strengths: [F64],
-  units: [F64],
-  fixed: [Fixed],
-) -> List<List<Demand>> {
-  require request.size == rig.axes.size
-  require strengths.size == rig.actuators.size, units.size == rig.actuators.size
-  proved require every one in fixed { 0 <= one.actuator < units.size }
-  spec ranks = priorities.ranks(rig.axes)
+// Returns a demand for each axis, in groups of equal priority, with the highest first.
+fn Problem.demands(self) -> List<List<Demand>> {
+  spec ranks = priorities.ranks(@rig.axes)
 
   claim result.size == ranks.size and every k, tier in result {
-    tier.size == ranks[k].size and every j, demand in tier {
-      is_for_axis(demand, ranks[k][j], rig, request, strengths, units, fixed)
-    }
+    tier.size == ranks[k].size and every j, demand in tier { @is_demand_for(ranks[k][j], demand) }
   }
 
-  priorities.ranks(rig.axes)
-    .map(rank => rank.map(at => demand_for(at, rig, request, strengths, units, fixed)))
+  priorities.ranks(@rig.axes).map(rank => rank.map(at => @demand_for(at)))
 }
 
 // Returns a command within each actuator's reach, or none if the solver finds no answer.
-pub fn commands_for(
-  rig: Rig,
-  request: [F64],
-  strengths: [F64],
-  units: [F64],
-  reaches: [Reach],
-) -> List<F64>? {
-  require request.size == rig.axes.size
-  require strengths.size == rig.actuators.size, units.size == rig.actuators.size
-  proved require every unit in units { unit >= 0.0 }
-  proved require motion.are_reaches(reaches, rig.actuators)
+pub fn commands_for(rig: Rig, request: [F64], strengths: [F64], roles: [Role]) -> List<F64>? {
+  require request.size == rig.axes.size, strengths.size == rig.actuators.size
+  proved require are_roles(roles, rig.actuators)
   claim if result is some(commands) {
     commands.size == rig.actuators.size and every i, actuator in rig.actuators {
-      reaches[i].low <= commands[i] <= reaches[i].high
-        and if units[i] == 0.0 and reaches[i].low <= actuator.neutral <= reaches[i].high {
+      roles[i].reach().low <= commands[i] <= roles[i].reach().high
+        and if roles[i] is :fixed(command) and command == actuator.neutral {
           identical(commands[i], actuator.neutral)
         }
     }
   }
 
-  claim before tiers_for(_, wanted, estimates, _, _) {
-    identical(wanted, request) and identical(estimates, strengths)
+  claim before Problem.demands(problem) {
+    identical(problem.request, request) and identical(problem.strengths, strengths)
   }
 
-  bounds = List.filled_by(units.size, i => effort_bounds(rig.actuators[i], reaches[i], units[i]))
-  fixed = fixed_actuators(rig, units, reaches)
   var tiers = List<Tier>()
-  for demands in take tiers_for(rig, request, strengths, units, fixed) {
-    tiers.push(scaling.tier_for(demands, units.size))
+  for demands in take Problem.new(rig, request, strengths, roles).demands() {
+    tiers.push(scaling.tier_for(demands, roles.size))
   }
+
+  bounds = List.filled_by(roles.size, i => match roles[i] {
+    :fixed(_) => Bounds { low: 0.0, high: 0.0 }
+    :movable(reach, unit) => effort_bounds(rig.actuators[i], reach, unit)
+  })
 
   efforts = try merging.solve(tiers, bounds)
-  List.filled_by(units.size, i => {
-    command_for(rig.actuators[i].neutral, reaches[i], units[i], bounds[i], efforts[i])
+  List.filled_by(roles.size, i => {
+    roles[i].command_for(rig.actuators[i].neutral, bounds[i], efforts[i])
   })
 }
