@@ -30,7 +30,7 @@ pub type Refusal =
   | no_such_actuator(Int)
   | bad_strength
   | bad_seconds
-  // The solver's arithmetic overflowed, or it ran out of steps. No input is known to do either.
+  // The solver's arithmetic overflowed, or it ran out of moves. No input is known to do either.
   | unsolved
 
 Refusal is Shown {

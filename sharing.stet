@@ -12,7 +12,7 @@ import ./rig { Actuator, Rig }
 import ./solver/merging
 import ./solver/scaling { Demand }
 import ./solver/search { Bounds }
-import ./solver/step { Tier }
+import ./solver/moves { Tier }
 
 // An effect that's under this fraction of the strongest is taken for rounding error. It's well
 // above cos(90°) in single precision, which is 4e-8.

@@ -136,11 +136,11 @@ pub fn Estimator.update(
   // digit.
   if expected_variance < F64.smallest_normal() { return none }
   variance = max(expected_variance, (surprise / outlier_deviations).powi(2))
-  steps = links.map(link => link / variance.sqrt())
+  shifts = links.map(link => link / variance.sqrt())
 
   for i, used in is_used {
     // No input is known to give a NaN, but that isn't proved, and one would spoil every command.
-    learned = @means[i] + steps[i] * surprise / variance.sqrt()
+    learned = @means[i] + shifts[i] * surprise / variance.sqrt()
     if used and not learned.is_nan() {
       @means[i] = learned.clamp(min_mean, max_strength)
       @strengths[i] = within_range(learned)
@@ -149,7 +149,7 @@ pub fn Estimator.update(
 
     edit row = @covariance[i]
     for j in 0..row.size {
-      if used or is_used[j] { row[j] -= steps[i] * steps[j] }
+      if used or is_used[j] { row[j] -= shifts[i] * shifts[j] }
     }
   }
 

@@ -6,7 +6,7 @@
 
 import math
 
-// Its multiples have fractional parts that are well spread, so no two actuators sway in step.
+// Its multiples have fractional parts that are well spread, so no two actuators sway together.
 const golden_ratio = 1.618033988749895
 
 // The slowest sway, in turns per observation. The fastest is twice that.

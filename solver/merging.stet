@@ -6,7 +6,7 @@
 
 import math
 import ./search { Bounds }
-import ./step { Equation, Tier, has_width, largest_magnitude }
+import ./moves { Equation, Tier, has_width, largest_magnitude }
 
 // A miss of more than this fraction of an equation's range is worth a second try.
 const noticeable = 1e-8
@@ -14,7 +14,7 @@ const noticeable = 1e-8
 // The second try has to come this close, since it may take its miss out of the highest tier.
 const negligible = 1e-10
 
-// Each variable is taken to reach about 1.
+// Each variable is taken to range up to about 1.
 fn is_met(tier: Tier, point: [F64], tolerance: F64) -> Bool {
   proved require has_width(tier, point.size)
 

@@ -8,7 +8,7 @@
 // above a float's own, since a rig's effects may have been written out to fewer digits.
 pub const resolution = 1e-11
 
-// A chain of faint coefficients can multiply a number until it overflows. A step this long is
+// A chain of faint coefficients can multiply a number until it overflows. A move this long is
 // stopped by a bound almost at once, so little but its sign matters.
 const max_quotient = 1e120
 

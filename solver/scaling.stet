@@ -1,7 +1,7 @@
 // Rescales a tier so that the solver's squares and products neither underflow nor overflow,
 // whatever units the equations are in. It only multiplies by weights and powers of 2.
 
-import ./step { Equation, Tier, largest_magnitude }
+import ./moves { Equation, Tier, largest_magnitude }
 
 // An equation that's weighted, and in the caller's own units.
 pub data Demand { coefficients: List<F64>, goal: F64, deducted: F64 = 0.0, weight: F64 = 1.0 }
@@ -19,21 +19,21 @@ fn exponent(value: F64) -> Int {
 // `size` is the exponent of the largest weighted coefficient, once `boost` has been added to it.
 type Scale { size: Int, boost: Int }
 
-// A goal that's far out of reach pulls with a force of coefficient * goal, wherever the point is.
-// So boosting the coefficients and shrinking the goal by as much brings them closer, with the same
-// pull.
+// A goal that's far too large to meet pulls with a force of coefficient * goal, wherever the point
+// is. So boosting the coefficients and shrinking the goal by as much brings them closer, with the
+// same pull.
 fn Scale.new(demand: Demand) -> Scale {
-  reach = largest_magnitude(demand.coefficients)
-  gap = exponent(max(demand.goal.abs() + demand.deducted, reach)) - exponent(reach)
+  largest = largest_magnitude(demand.coefficients)
+  gap = exponent(max(demand.goal.abs() + demand.deducted, largest)) - exponent(largest)
   boost = max(gap - max_gap, 0) / 2
-  Scale { size: exponent(demand.weight) + exponent(reach) + boost, boost }
+  Scale { size: exponent(demand.weight) + exponent(largest) + boost, boost }
 }
 
 // Returns equations whose largest coefficient is near 1, and that are best met where the demands
 // are.
 pub fn tier_for(take demands: List<Demand>, width: Size) -> Tier {
   proved require every demand in demands { demand.coefficients.size == width }
-  claim step.has_width(result, width)
+  claim moves.has_width(result, width)
 
   // One that no variable affects has no bearing on the answer, and no size.
   demands.retain(demand => demand.coefficients.any(value => value != 0.0))

@@ -1,12 +1,12 @@
 // Bounded least squares with strict priorities, by an active-set search.
 //
 // The search starts as near to 0 as the bounds allow, and never leaves them. It walks toward the
-// best point for the variables that are free, holds any that meets a bound on the way, and on
-// arriving releases one that is pulled away from its bound. When none is, the point is the best
+// best point for the variables that are free, pins any that meets a bound on the way, and on
+// arriving unpins one that is pulled away from its bound. When none is, the point is the best
 // one.
 
 import ./rough { resolution }
-import ./step { Pull, Step, Tier }
+import ./moves { Move, Pull, Tier }
 
 pub data Bounds { low: F64, high: F64 } where low <= high
 
@@ -16,14 +16,14 @@ fn Bounds.place_of(self, value: F64) -> Place {
   if value == @low { :at_low } else if value == @high { :at_high } else { :free }
 }
 
-// A free variable that meets a bound after `fraction` of a step.
+// A free variable that meets a bound after `fraction` of a move.
 data Blocker { variable: Int, place: Place, fraction: F64 }
 
 fn first_blocker(point: [F64], change: [F64], bounds: [Bounds]) -> Blocker? {
   require point.size == bounds.size, change.size == bounds.size
   claim if result is some(blocker) { 0 <= blocker.variable < bounds.size }
 
-  slack = resolution * step.largest_magnitude(point)
+  slack = resolution * moves.largest_magnitude(point)
   var first: Blocker? = none
   for variable, amount in change {
     if amount == 0.0 { continue }
@@ -48,15 +48,15 @@ fn is_inward(pull: Pull, places: [Place]) -> Bool {
   places[pull.variable] == if pull.force > 0.0 { Place.at_low } else { Place.at_high }
 }
 
-fn goes_against(next: Step, pull: Pull) -> Bool {
+fn goes_against(next: Move, pull: Pull) -> Bool {
   require 0 <= pull.variable < next.change.size
 
   next.change[pull.variable] * pull.force < 0.0
 }
 
 // Frees the variable of the first pull that's new. Rounding can invent a pull that leads back to
-// where it began, so no release is tried twice from the same places.
-fn release(edit places: List<Place>, edit tried: Set<(List<Place>, Int)>, pulls: [Pull]) -> Pull? {
+// where it began, so none is unpinned twice from the same places.
+fn unpin(edit places: List<Place>, edit tried: Set<(List<Place>, Int)>, pulls: [Pull]) -> Pull? {
   proved require every pull in pulls { 0 <= pull.variable < places.size }
   claim places.size == old places.size
   claim if result is some(pull) { 0 <= pull.variable < places.size }
@@ -86,7 +86,7 @@ fn Bounds.snap(self, value: F64, rounding: F64) -> F64 {
 // then the least sum of squares. Returns none if the arithmetic overflows or the search doesn't
 // end.
 pub fn solve(tiers: [Tier], bounds: [Bounds]) -> List<F64>? {
-  proved require every tier in tiers { step.has_width(tier, bounds.size) }
+  proved require every tier in tiers { moves.has_width(tier, bounds.size) }
   claim if result is some(values) { values.size == bounds.size }
 
   start = bounds.map(Bounds { low, high } => (0.0).clamp(low, high))
@@ -96,7 +96,7 @@ pub fn solve(tiers: [Tier], bounds: [Bounds]) -> List<F64>? {
 // The same, from a point within the bounds. It's quicker if that's the answer to a similar problem.
 pub fn solve_from(tiers: [Tier], bounds: [Bounds], start: [F64]) -> List<F64>? {
   proved require start.size == bounds.size
-  proved require every tier in tiers { step.has_width(tier, bounds.size) }
+  proved require every tier in tiers { moves.has_width(tier, bounds.size) }
   claim if result is some(values) { values.size == bounds.size }
 
   search(tiers, bounds, start, List.filled_by(bounds.size, i => bounds[i].place_of(start[i])))
@@ -109,26 +109,26 @@ fn search(
   take places: List<Place>,
 ) -> List<F64>? {
   proved require point.size == bounds.size and places.size == bounds.size
-  proved require every tier in tiers { step.has_width(tier, bounds.size) }
+  proved require every tier in tiers { moves.has_width(tier, bounds.size) }
   claim if result is some(values) { values.size == bounds.size }
 
   var tried = Set<(List<Place>, Int)>()
   var last_stop = List<F64>()
-  var released: Pull? = none
+  var unpinned: Pull? = none
 
-  // A search typically takes about a step for each variable.
-  max_steps = bounds.size.saturating_mul(10 * bounds.size).saturating_add(100)
-  for _ in 0..max_steps {
-    next = step.best_step(tiers, point, places.map(place => place != :free))
+  // A search typically takes about a move for each variable.
+  max_moves = bounds.size.saturating_mul(10 * bounds.size).saturating_add(100)
+  for _ in 0..max_moves {
+    next = moves.best_move(tiers, point, places.map(place => place != :free))
     if not next.change.all(amount => amount.is_finite()) { return none }
     pulls = next.pulls.filter(pull => is_inward(pull, places))
 
-    // In exact arithmetic, a variable that was just released moves the way that it was pulled. At
+    // In exact arithmetic, a variable that was just unpinned moves the way that it was pulled. At
     // the edge of rounding it can be sent straight back, and so would never be free together with
-    // another that it has to move with. So that one is released first.
-    if released.take() is some(pull) and goes_against(next, pull) {
-      released = release(edit places, edit tried, pulls)
-      if released is not none { continue }
+    // another that it has to move with. So that one is unpinned first.
+    if unpinned.take() is some(pull) and goes_against(next, pull) {
+      unpinned = unpin(edit places, edit tried, pulls)
+      if unpinned is not none { continue }
     }
 
     blocker = first_blocker(point, next.change, bounds)
@@ -141,7 +141,7 @@ fn search(
       continue
     }
 
-    // The strongest pull of the highest tier is usually the quickest way on. If the last release
+    // The strongest pull of the highest tier is usually the quickest way on. If the last unpinning
     // went nowhere, the first variable goes instead, which is Bland's rule against cycles. No
     // test is large enough to need it, but without it, 100 axes of one-way fans can take minutes.
     order = if point == last_stop {
@@ -151,9 +151,9 @@ fn search(
     }
 
     last_stop = copy point
-    released = release(edit places, edit tried, order)
-    if released is none {
-      slack = resolution * step.largest_magnitude(point)
+    unpinned = unpin(edit places, edit tried, order)
+    if unpinned is none {
+      slack = resolution * moves.largest_magnitude(point)
       return List.filled_by(bounds.size, i => bounds[i].snap(point[i], slack))
     }
   }

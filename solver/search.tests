@@ -2,17 +2,17 @@ import random
 import /tests/exact { Puzzle, Wish }
 import /tests/near { near }
 import /tests/rigs { random_between }
-import ./step { Equation }
+import ./moves { Equation }
 
 // Small whole numbers make ties, repeated rows and answers on a bound common.
 fn random_puzzle(edit rng: random.Rng) -> Puzzle {
   n = 1 + rng.below(8)
   spread = 1 + rng.below(4)
-  reach = rng.below(12)
+  max_goal = rng.below(12)
   Puzzle {
     wishes: List.filled_by(1 + rng.below(6), _ => Wish {
       effects: List.filled_by(n, _ => rng.below(2 * spread + 1) - spread),
-      goal: rng.below(2 * reach + 1) - reach,
+      goal: rng.below(2 * max_goal + 1) - max_goal,
       priority: rng.below(4),
     }),
     lows: List.filled_by(n, _ => -rng.below(3)),

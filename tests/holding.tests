@@ -180,9 +180,9 @@ test "a held fan's loss is made up for, and is traced to it once its command or 
   var allocator = Allocator.new([axis(1)], fans(count)), plant = healthy(count, 1)
   wanted = 3.0 * F64(count)
   allocator.hold(0, 0.5)
-  plant.hold(edit allocator, [wanted], 100)
+  plant.repeat(edit allocator, [wanted], 100)
   plant.strengths[0] = 0.0
-  plant.hold(edit allocator, [wanted], 200)
+  plant.repeat(edit allocator, [wanted], 200)
   expect near(plant.cycle(edit allocator, [wanted]), [wanted], 0.3)
 
   moves_command = each(false, true)
@@ -198,11 +198,11 @@ test "a held fan's loss is made up for, and is traced to it once its command or 
 
 test "a fan that's held at neutral is unused, and keeps its estimate" {
   var allocator = duct(), plant = healthy(3, 1)
-  plant.hold(edit allocator, [12.0], 20)
+  plant.repeat(edit allocator, [12.0], 20)
   allocator.hold(0, 0.0)
   estimate = allocator.strengths()[0]
   plant.strengths = [0.0, 0.5, 0.5]
-  plant.hold(edit allocator, [6.0], 100)
+  plant.repeat(edit allocator, [6.0], 100)
   expect allocator.strengths()[0] == estimate and allocator.strengths()[1] < 0.7
 }
 

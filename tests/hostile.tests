@@ -124,7 +124,7 @@ test "steps keep to rates of every allowed size, and without rates are ordinary"
   }
 }
 
-fn reach(actuators: [Actuator], at: Int) -> F64 {
+fn axis_range(actuators: [Actuator], at: Int) -> F64 {
   math.sum_of(actuators, one => one.effect[at].abs() * (one.high - one.low))
 }
 
@@ -138,7 +138,7 @@ test "what can be delivered is, when influences on an axis are up to 1e8 apart" 
     request = deliver(counted, sound, commands)
     answer = Allocator.new(axes, actuators).allocate(request)
     for at, delivered in deliver(counted, sound, answer.commands) {
-      expect (request[at] - delivered).abs() <= 1e-7 * reach(counted, at)
+      expect (request[at] - delivered).abs() <= 1e-7 * axis_range(counted, at)
     }
   }
 }
@@ -183,7 +183,7 @@ test "the highest axes get whatever can be delivered of them, however uneven the
 
     for at, delivered in deliver(counted, sound, answer.commands) {
       if axes[at].priority >= lowest {
-        expect (request[at] - delivered).abs() <= 1e-8 * reach(counted, at)
+        expect (request[at] - delivered).abs() <= 1e-8 * axis_range(counted, at)
       }
     }
   }
@@ -215,7 +215,7 @@ test "the highest axes get whatever the rest can make up around held actuators" 
 
     for at, delivered in deliver(counted, sound, allocator.allocate(request).commands) {
       if axes[at].priority >= lowest {
-        expect (request[at] - delivered).abs() <= 1e-8 * reach(counted, at)
+        expect (request[at] - delivered).abs() <= 1e-8 * axis_range(counted, at)
       }
     }
   }
@@ -267,7 +267,7 @@ test "in a step, the highest axes get whatever is within reach, however uneven t
 
     for at, delivered in deliver(counted, sound, allocator.step(request, 1.0).commands) {
       if axes[at].priority >= lowest {
-        expect (request[at] - delivered).abs() <= 1e-8 * reach(counted, at)
+        expect (request[at] - delivered).abs() <= 1e-8 * axis_range(counted, at)
       }
     }
   }

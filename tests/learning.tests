@@ -27,11 +27,11 @@ test "a weak thruster is worked less, and not harder" {
 
 test "a change is still noticed after a long spell of one request" {
   var allocator = Allocator.new([axis(1)], fans(6)), plant = healthy(6, 3)
-  plant.hold(edit allocator, [30.0], 20_000)
+  plant.repeat(edit allocator, [30.0], 20_000)
   expect near(allocator.strengths(), plant.strengths, 0.1)
 
   plant.strengths[2] = 0.0
-  plant.hold(edit allocator, [30.0], 50)
+  plant.repeat(edit allocator, [30.0], 50)
   expect near(plant.cycle(edit allocator, [30.0]), [30.0], 0.5)
 }
 

@@ -42,7 +42,7 @@ fn random_case(edit rng: random.Rng, has_holds: Bool) -> Case {
     }
   })
 
-  reach = rng.below(12)
+  max_request = rng.below(12)
   Case {
     axes,
     actuators,
@@ -54,7 +54,7 @@ fn random_case(edit rng: random.Rng, has_holds: Bool) -> Case {
       if not has_holds or rng.chance(0.6) { return none }
       some(between(edit rng, whole(one.low), whole(one.high)))
     }),
-    request: axes.map(_ => between(edit rng, -reach, reach)),
+    request: axes.map(_ => between(edit rng, -max_request, max_request)),
   }
 }
 

@@ -8,19 +8,19 @@ test "one dead fan is picked out from identical ones, under a steady request" {
   count = each(2, 3, 8)
   var allocator = Allocator.new([axis(1)], fans(count)), plant = healthy(count, 1)
   request = [4.0 * F64(count)]
-  plant.hold(edit allocator, request, 300)
+  plant.repeat(edit allocator, request, 300)
   dead = each(0..count)
   plant.strengths[dead] = 0.0
-  plant.hold(edit allocator, request, 300)
+  plant.repeat(edit allocator, request, 300)
   expect allocator.suspects().map(suspect => suspect.actuator) == [dead]
 }
 
 test "a dead fan is picked out from identical ones that are stronger than described" {
   var allocator = Allocator.new([axis(1)], fans(8)), plant = healthy(8, 1)
   plant.strengths = List.filled(8, 1.25)
-  plant.hold(edit allocator, [32.0], 300)
+  plant.repeat(edit allocator, [32.0], 300)
   plant.strengths[3] = 0.0
-  plant.hold(edit allocator, [32.0], 1000)
+  plant.repeat(edit allocator, [32.0], 1000)
   expect allocator.suspects().map(suspect => suspect.actuator) == [3]
 }
 
@@ -34,14 +34,14 @@ test "a dead fan is picked out, however strong the fans were before" (seed: u32)
   // The strength is either learned, or loaded as if it had been saved.
   request = [3.0 * F64(count)]
   if rng.chance(0.5) {
-    plant.hold(edit allocator, request, 100)
+    plant.repeat(edit allocator, request, 100)
   } else {
     for i in 0..count { allocator.reset_strength(i, strength) }
   }
 
   dead = rng.below(count)
   plant.strengths[dead] = 0.0
-  plant.hold(edit allocator, request, 600)
+  plant.repeat(edit allocator, request, 600)
   expect allocator.suspects().map(suspect => suspect.actuator) == [dead]
 }
 
@@ -49,7 +49,7 @@ test "without probing, shares follow the estimates, and the request is still met
   var allocator = Allocator.new([axis(1)], fans(4), Learning { probing: false })
   var plant = healthy(4, 2)
   plant.strengths[0] = 0.0
-  plant.hold(edit allocator, [15.0], 300)
+  plant.repeat(edit allocator, [15.0], 300)
   expect (math.sum(allocator.strengths()) / 4.0).is_near(0.75, 0.02)
 
   level = 1.5 / math.dot(allocator.strengths(), allocator.strengths())

@@ -127,7 +127,8 @@ pub fn Plant.cycle(edit self, edit allocator: Allocator, request: [F64]) -> List
   delivered
 }
 
-pub fn Plant.hold(edit self, edit allocator: Allocator, request: [F64], cycles: Int) {
+// Runs that many cycles with the same request.
+pub fn Plant.repeat(edit self, edit allocator: Allocator, request: [F64], cycles: Int) {
   for _ in 0..cycles { _ = @cycle(edit allocator, request) }
 }
 

@@ -132,8 +132,8 @@ test "a request that's out of reach uses every actuator whose effect isn't stray
   for _ in 0..20 {
     // The last actuator's effect is just to one side of the cutoff.
     var actuators = uneven_actuators(edit rng, 1, 1.0)
-    (last, reach) = (actuators.size, (10.0).pow(4.0 * rng.float() - 2.0))
-    actuators.push(Actuator { effect: [0.0], low: -reach, high: reach })
+    (last, limit) = (actuators.size, (10.0).pow(4.0 * rng.float() - 2.0))
+    actuators.push(Actuator { effect: [0.0], low: -limit, high: limit })
     actuators[last].effect[0] = [0.999, 1.001][rng.below(2)] * stray_below(actuators, last, 0)
 
     var allocator = Allocator.new([axis(1)], actuators)

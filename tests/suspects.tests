@@ -20,8 +20,8 @@ test "a dead fan is suspected even if it's only run now and then" {
   for strength in [1.0, 0.0] {
     plant.strengths[0] = strength
     for _ in 0..50 {
-      plant.hold(edit allocator, [8.0], 1)
-      plant.hold(edit allocator, [0.0], 19)
+      plant.repeat(edit allocator, [8.0], 1)
+      plant.repeat(edit allocator, [0.0], 19)
     }
   }
 

@@ -1,10 +1,10 @@
-// Solves a prioritized least-squares problem in which some variables are held still, and the rest
+// Solves a prioritized least-squares problem in which some variables are pinned, and the rest
 // have no bounds. ./search calls this to find out which variables belong at their bounds.
 //
 // The tiers are reduced in order, by Gaussian elimination. A tier's equations lose whatever the
 // tiers above have already decided, and then fall into two kinds: pivots, which the free variables
 // could meet exactly and which join a basis, and blends of those. What's left unmet in the second
-// kind pulls on the held variables.
+// kind pulls on the pinned variables.
 //
 // Weights decide how the error is shared, but not whether a coefficient cancels. That's why these
 // equations aren't rotated, which would stir a trace of each light one into the heavy ones.
@@ -29,14 +29,14 @@ pub spec fn has_width(tier: [Equation], count: Int) -> Bool {
   every equation in tier { equation.coefficients.size == count }
 }
 
-// Says that moving a held variable in the direction of `force` helps `tier`, and costs the tiers
+// Says that moving a pinned variable in the direction of `force` helps `tier`, and costs the tiers
 // above nothing. The sum of the variables' squares counts as one more tier, after the last.
 pub data Pull { variable: Int, tier: Size, force: F64 }
 
-pub data Step {
-  // What to add to each variable to reach the best point. It's 0 for those that are held.
+pub data Move {
+  // What to add to each variable to get to the best point. It's 0 for those that are pinned.
   change: List<F64>,
-  // The pulls at that point, at most one for each held variable.
+  // The pulls at that point, at most one for each pinned variable.
   pulls: List<Pull>,
 }
 
@@ -44,7 +44,7 @@ pub data Step {
 // its goal, and how much of each of its own tier's pivots has been subtracted from it.
 type Row { coefficients: Roughs, blend: Blend }
 
-// An equation that the step has to meet. Its largest free coefficient is in `column`, where every
+// An equation that the move has to meet. Its largest free coefficient is in `column`, where every
 // later pivot has 0.
 type Pivot { coefficients: Roughs, goal: Rough, column: Size }
 
@@ -200,18 +200,18 @@ fn smallest_solution(basis: [Pivot], start: [F64]) -> List<F64> {
   best
 }
 
-// Finds the step from `point` that leaves the least squared error in each tier in turn, and then
+// Finds the move from `point` that leaves the least squared error in each tier in turn, and then
 // the least sum of the variables' squares.
-pub fn best_step(tiers: [Tier], point: [F64], is_held: [Bool]) -> Step {
-  require point.size == is_held.size
+pub fn best_move(tiers: [Tier], point: [F64], is_pinned: [Bool]) -> Move {
+  require point.size == is_pinned.size
   proved require every tier in tiers { has_width(tier, point.size) }
   claim result.change.size == point.size
   claim every pull in result.pulls { 0 <= pull.variable < point.size }
 
   variables = List.filled_by(point.size, i => i)
-  free = variables.filter(i => not is_held[i])
-  held = variables.filter(i => is_held[i])
-  order = free + held
+  free = variables.filter(i => not is_pinned[i])
+  pinned = variables.filter(i => is_pinned[i])
+  order = free + pinned
   size = largest_magnitude(point)
 
   var basis = List<Pivot>(), forces = List<List<F64>>()
@@ -238,21 +238,21 @@ pub fn best_step(tiers: [Tier], point: [F64], is_held: [Bool]) -> Step {
   }
 
   best = smallest_solution(basis, free.map(i => point[i]))
-  reach = max(size, largest_magnitude(best))
+  extent = max(size, largest_magnitude(best))
   var change = List.filled(point.size, 0.0)
-  for column, i in free { change[i] = without_dust(best[column] - point[i], reach) }
+  for column, i in free { change[i] = without_dust(best[column] - point[i], extent) }
 
-  // Each variable is pulled toward 0, and the basis passes the free ones' pulls on to the held.
-  var relief = Roughs((best + held.map(i => point[i])).map(value => -value))
+  // Each variable is pulled toward 0, and the basis passes the free ones' pulls on to the pinned.
+  var relief = Roughs((best + pinned.map(i => point[i])).map(value => -value))
   for pivot in basis { _ = relief.eliminate(pivot.coefficients, pivot.column) }
-  forces.push(relief.values.map(force => without_dust(force, reach)))
+  forces.push(relief.values.map(force => without_dust(force, extent)))
 
   var pulls = List<Pull>()
-  for at, variable in held {
+  for at, variable in pinned {
     column = free.size + at
     tier = forces.find_where(list => list[column] != 0.0) else continue
     pulls.push(Pull { variable, tier, force: forces[tier][column] })
   }
 
-  Step { change, pulls }
+  Move { change, pulls }
 }
