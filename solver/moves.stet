@@ -11,11 +11,7 @@
 
 import math
 import ./compromise { Blend }
-import ./rough { Rough, Roughs, resolution }
-
-// The `resolution` for the goal of an equation that can be met. It's finer, since that goal is
-// divided by a coefficient that may be faint, and the tiers below have to live with the result.
-const pivot_resolution = 1e-14
+import ./rough { Rough, Roughs }
 
 // Asks that the dot product of the coefficients and the variables be `goal`. If that's what is
 // left after a subtraction, `deducted` is the size of what was taken away, which sets its rounding.
@@ -69,10 +65,6 @@ pub fn largest_magnitude(values: [F64]) -> F64 {
   largest
 }
 
-fn without_dust(value: F64, scale: F64) -> F64 {
-  if value.abs() < resolution * scale { 0.0 } else { value }
-}
-
 fn add_scaled(edit values: [F64], factor: F64, others: [F64]) {
   require values.size == others.size
 
@@ -110,8 +102,7 @@ fn Pivot.settle(edit self, overshoot: Rough) {
   proved require @column < @coefficients.values.size
   claim @coefficients.values.size == old @coefficients.values.size and @column == old @column
 
-  var goal = @goal.plus(overshoot)
-  if goal.value.abs() < pivot_resolution * goal.scale { goal.value = 0.0 }
+  goal = @goal.plus(overshoot).cleaned_for_pivot()
   size = @coefficients.values[@column]
   @coefficients.divide(size)
   @goal = goal.over(Rough(size))
@@ -229,7 +220,9 @@ pub fn best_move(tiers: [Tier], point: [F64], is_pinned: [Bool]) -> Move {
       // Priorities are strict, so a negligible effect would otherwise make an actuator drop its
       // real work to help a higher axis.
       Row {
-        coefficients: Roughs(order.map(i => without_dust(coefficients[i], scale))),
+        coefficients: Roughs(
+          order.map(i => Rough { value: coefficients[i], scale }.cleaned().value)
+        ),
         blend: Blend { shares: [], goal: left },
       }
     })
@@ -240,12 +233,14 @@ pub fn best_move(tiers: [Tier], point: [F64], is_pinned: [Bool]) -> Move {
   best = smallest_solution(basis, free.map(i => point[i]))
   extent = max(size, largest_magnitude(best))
   var change = List.filled(point.size, 0.0)
-  for column, i in free { change[i] = without_dust(best[column] - point[i], extent) }
+  for column, i in free {
+    change[i] = Rough { value: best[column] - point[i], scale: extent }.cleaned().value
+  }
 
   // Each variable is pulled toward 0, and the basis passes the free ones' pulls on to the pinned.
   var relief = Roughs((best + pinned.map(i => point[i])).map(value => -value))
   for pivot in basis { _ = relief.eliminate(pivot.coefficients, pivot.column) }
-  forces.push(relief.values.map(force => without_dust(force, extent)))
+  forces.push(relief.values.map(value => Rough { value, scale: extent }.cleaned().value))
 
   var pulls = List<Pull>()
   for at, variable in pinned {

@@ -3,10 +3,18 @@
 // The solver's choices hang on that. One cutoff for a whole equation can't do it: dividing by a
 // faint coefficient lifts rounding above any such cutoff, and a light weight sinks a real number
 // below it. So each number has a cutoff of its own.
+//
+// To drop rounding from a number, use `cleaned`. For a plain float, first make a Rough of it, with
+// the size of what it's to be judged against. The one exception is a pivot's goal, which takes
+// `cleaned_for_pivot`.
 
 // A number this small, relative to those that it came from, is taken for rounding error. It's well
 // above a float's own, since a rig's effects may have been written out to fewer digits.
 pub const resolution = 1e-11
+
+// The `resolution` for the goal of an equation that can be met. It's finer, since that goal is
+// divided by a coefficient that may be faint, and the tiers below have to live with the result.
+const pivot_resolution = 1e-14
 
 // A chain of faint coefficients can multiply a number until it overflows. A move this long is
 // stopped by a bound almost at once, so little but its sign matters.
@@ -51,6 +59,12 @@ pub fn Rough.over(self, other: Rough) -> Rough {
 // hide a far smaller number that's added later.
 pub fn Rough.cleaned(self) -> Rough {
   if @value.abs() < resolution * @scale { Rough(0.0) } else { self }
+}
+
+// Cleans by `pivot_resolution`, and keeps the scale. A pivot's goal is subtracted from the goals in
+// the tiers below, so its rounding has to count in theirs even if it comes out as 0.
+pub fn Rough.cleaned_for_pivot(self) -> Rough {
+  if @value.abs() < pivot_resolution * @scale { Rough { value: 0.0, scale: @scale } } else { self }
 }
 
 // A list of rough numbers, laid out so that loops over it are vectorized.

@@ -3,6 +3,12 @@ test "what cancels to within rounding is 0, and a number that's only small isn't
   expect Rough(1e-200).cleaned() == Rough(1e-200)
 }
 
+test "a pivot's goal is cleaned more finely than other numbers, and keeps its scale" {
+  small = Rough { value: 1e-12, scale: 1.0 }
+  expect small.cleaned() == Rough(0.0) and small.cleaned_for_pivot() == small
+  expect Rough { ..small, value: 1e-15 }.cleaned_for_pivot() == Rough { value: 0.0, scale: 1.0 }
+}
+
 test "rounding that's magnified by a faint divisor is still known for rounding" {
   faint = Rough(1.0 + 1e-9).minus(Rough(1.0))
   difference = Rough(1e-9).over(faint).minus(Rough(1.0))
