@@ -9,10 +9,10 @@ import math
 import ./motion { Reach }
 import ./priorities
 import ./rig { Actuator, Rig }
+import ./solver/equations { Tier }
 import ./solver/merging
 import ./solver/scaling { Demand }
 import ./solver/search { Bounds }
-import ./solver/moves { Tier }
 
 // An effect that's under this fraction of the strongest is taken for rounding error. It's well
 // above cos(90°) in single precision, which is 4e-8.

@@ -5,8 +5,9 @@
 // strongest coefficients go first, and rounding errors stay small.
 
 import math
+import ./equations { Equation, Tier, has_width }
 import ./search { Bounds }
-import ./moves { Equation, Tier, has_width, largest_magnitude }
+import ./vectors { largest_magnitude }
 
 // A miss of more than this fraction of an equation's range is worth a second try.
 const noticeable = 1e-8

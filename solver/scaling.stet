@@ -1,7 +1,8 @@
 // Rescales a tier so that the solver's squares and products neither underflow nor overflow,
 // whatever units the equations are in. It only multiplies by weights and powers of 2.
 
-import ./moves { Equation, Tier, largest_magnitude }
+import ./equations { Equation, Tier, has_width }
+import ./vectors { largest_magnitude }
 
 // An equation that's weighted, and in the caller's own units.
 pub data Demand { coefficients: List<F64>, goal: F64, deducted: F64 = 0.0, weight: F64 = 1.0 }
@@ -33,7 +34,7 @@ fn Scale.new(demand: Demand) -> Scale {
 // are.
 pub fn tier_for(take demands: List<Demand>, width: Size) -> Tier {
   proved require every demand in demands { demand.coefficients.size == width }
-  claim moves.has_width(result, width)
+  claim has_width(result, width)
 
   // One that no variable affects has no bearing on the answer, and no size.
   demands.retain(demand => demand.coefficients.any(value => value != 0.0))

@@ -5,8 +5,10 @@
 // arriving unpins one that is pulled away from its bound. When none is, the point is the best
 // one.
 
+import ./equations { Tier, has_width }
+import ./moves { Move, Pull }
 import ./rough { resolution }
-import ./moves { Move, Pull, Tier }
+import ./vectors { largest_magnitude }
 
 pub data Bounds { low: F64, high: F64 } where low <= high
 
@@ -23,7 +25,7 @@ fn first_blocker(point: [F64], change: [F64], bounds: [Bounds]) -> Blocker? {
   require point.size == bounds.size, change.size == bounds.size
   claim if result is some(blocker) { 0 <= blocker.variable < bounds.size }
 
-  slack = resolution * moves.largest_magnitude(point)
+  slack = resolution * largest_magnitude(point)
   var first: Blocker? = none
   for variable, amount in change {
     if amount == 0.0 { continue }
@@ -86,7 +88,7 @@ fn Bounds.snap(self, value: F64, rounding: F64) -> F64 {
 // then the least sum of squares. Returns none if the arithmetic overflows or the search doesn't
 // end.
 pub fn solve(tiers: [Tier], bounds: [Bounds]) -> List<F64>? {
-  proved require every tier in tiers { moves.has_width(tier, bounds.size) }
+  proved require every tier in tiers { has_width(tier, bounds.size) }
   claim if result is some(values) { values.size == bounds.size }
 
   start = bounds.map(Bounds { low, high } => (0.0).clamp(low, high))
@@ -96,7 +98,7 @@ pub fn solve(tiers: [Tier], bounds: [Bounds]) -> List<F64>? {
 // The same, from a point within the bounds. It's quicker if that's the answer to a similar problem.
 pub fn solve_from(tiers: [Tier], bounds: [Bounds], start: [F64]) -> List<F64>? {
   proved require start.size == bounds.size
-  proved require every tier in tiers { moves.has_width(tier, bounds.size) }
+  proved require every tier in tiers { has_width(tier, bounds.size) }
   claim if result is some(values) { values.size == bounds.size }
 
   search(tiers, bounds, start, List.filled_by(bounds.size, i => bounds[i].place_of(start[i])))
@@ -109,7 +111,7 @@ fn search(
   take places: List<Place>,
 ) -> List<F64>? {
   proved require point.size == bounds.size and places.size == bounds.size
-  proved require every tier in tiers { moves.has_width(tier, bounds.size) }
+  proved require every tier in tiers { has_width(tier, bounds.size) }
   claim if result is some(values) { values.size == bounds.size }
 
   var tried = Set<(List<Place>, Int)>()
@@ -153,7 +155,7 @@ fn search(
     last_stop = copy point
     unpinned = unpin(edit places, edit tried, order)
     if unpinned is none {
-      slack = resolution * moves.largest_magnitude(point)
+      slack = resolution * largest_magnitude(point)
       return List.filled_by(bounds.size, i => bounds[i].snap(point[i], slack))
     }
   }

@@ -2,7 +2,7 @@ import random
 import /tests/exact { Puzzle, Wish }
 import /tests/near { near }
 import /tests/rigs { random_between }
-import ./moves { Equation }
+import ./equations { Equation }
 
 // Small whole numbers make ties, repeated rows and answers on a bound common.
 fn random_puzzle(edit rng: random.Rng) -> Puzzle {
