@@ -53,8 +53,13 @@ pub fn solve(tiers: [Tier], bounds: [Bounds]) -> List<F64>? {
   var point = try search.solve(tiers, bounds)
   for at, tier in tiers {
     if is_met(tier, point, noticeable) { continue }
+
+    // The first search only asks whether the merged tier can be met. Usually it can't, so that's
+    // kept quick, by leaving out the lower tiers and starting from the answer so far.
     highest = merge(tiers[..=at], bounds.size)
     if not is_met(highest, try search.solve_from([highest], bounds, point), negligible) { break }
+
+    // Its answer ignores the lower tiers, so it takes a second search to serve those too.
     point = try search.solve([highest] + tiers[at + 1..], bounds)
   }
 

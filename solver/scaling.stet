@@ -25,6 +25,9 @@ type Scale { size: Int, boost: Int }
 // same pull.
 fn Scale.new(demand: Demand) -> Scale {
   largest = largest_magnitude(demand.coefficients)
+
+  // `deducted` is rescaled along with the goal. It can be huge when the goal has canceled to almost
+  // nothing, and would then overflow if only the goal set the boost.
   gap = exponent(max(demand.goal.abs() + demand.deducted, largest)) - exponent(largest)
   boost = max(gap - max_gap, 0) / 2
   Scale { size: exponent(demand.weight) + exponent(largest) + boost, boost }
