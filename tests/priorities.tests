@@ -4,28 +4,19 @@
 import effort { Actuator, Allocator, Axis, Learning }
 import math
 import random
-import ./exact { Puzzle, Wish }
+import ./cases { Case, whole }
 import ./near { near }
 import ./rigs {
-  allocate_faint, axis, deliver, random_between, thruster, time_to_move, travel, wild,
+  allocate_faint, axis, deliver, fan, random_between, thruster, time_to_move, wild,
   with_random_rates,
-}
-
-// Apart from the strengths, its numbers are small and whole. The model needs that, and it makes
-// ties, repeated rows and answers on a limit common.
-data Case {
-  axes: List<Axis>,
-  actuators: List<Actuator>,
-  strengths: List<F64>,
-  failed: List<Bool>,
-  holds: List<F64?>,
-  request: List<F64>,
 }
 
 fn between(edit rng: random.Rng, low: Int, high: Int) -> F64 {
   F64(low + rng.below(high - low + 1))
 }
 
+// Apart from the strengths, its numbers are small and whole, which makes ties, repeated rows and
+// answers on a limit common.
 fn random_case(edit rng: random.Rng, has_holds: Bool) -> Case {
   axes = List.filled_by(1 + rng.below(5), _ => {
     Axis { priority: rng.below(4), noise: 0.1, weight: between(edit rng, 1, 3) }
@@ -58,56 +49,13 @@ fn random_case(edit rng: random.Rng, has_holds: Bool) -> Case {
   }
 }
 
-fn Case.allocator(self, learning: Learning) -> Allocator {
-  var allocator = Allocator.new(@axes, @actuators, learning)
-  for i, strength in @strengths {
-    allocator.reset_strength(i, strength)
-    if @failed[i] { allocator.mark_failed(i) }
-    if @holds[i] is some(command) { allocator.hold(i, command) }
-  }
-
-  allocator
-}
-
-fn whole(value: F64) -> Int { value.to_int() else panic("it's small") }
-
-fn Case.best_commands(self) -> List<F64> {
-  @best_within(@actuators.map(one => (one.low, one.high)))
-}
-
-// The model's variables are the commands less their neutrals. A held one is as near to its hold as
-// it can get.
-fn Case.best_within(self, reaches: [(F64, F64)]) -> List<F64> {
-  ranges = List.filled_by(reaches.size, i => {
-    held = @holds[i] else return reaches[i]
-    nearest = min(max(held, reaches[i].0), reaches[i].1)
-    (nearest, nearest)
-  })
-
-  lows = List.filled_by(ranges.size, i => whole(ranges[i].0 - @actuators[i].neutral))
-  highs = List.filled_by(ranges.size, i => whole(ranges[i].1 - @actuators[i].neutral))
-  offsets = exact.best_point(Puzzle {
-    wishes: List.filled_by(@axes.size, at => Wish {
-      effects: @actuators.map(one => whole(@axes[at].weight * one.effect[at])),
-      goal: whole(@axes[at].weight * @request[at]),
-      priority: @axes[at].priority,
-    }),
-    lows: List.filled_by(lows.size, i => if @failed[i] { 0 } else { lows[i] }),
-    highs: List.filled_by(highs.size, i => if @failed[i] { 0 } else { highs[i] }),
-    strengths: @strengths,
-    units: @actuators.map(one => max(1, whole(travel(one)))),
-  })
-
-  List.filled_by(offsets.size, i => @actuators[i].neutral + offsets[i])
-}
-
 test "the commands are the ones that exact arithmetic finds" (seed: u32) {
   set_time_limit(120s)
   var rng = random.new(seed)
   has_holds = each(false, true)
   for _ in 0..10 {
     case = random_case(edit rng, has_holds)
-    answer = case.allocator(Learning { probing: false }).allocate(case.request)
+    answer = case.allocator().allocate(case.request)
     best = case.best_commands()
     expect near(answer.commands, best, 1e-7)
     expect near(answer.predicted, deliver(case.actuators, case.strengths, best))
@@ -142,7 +90,7 @@ test "a step's commands are the ones that exact arithmetic finds within reach" (
       last.push(one.neutral + F64(if one.slow_down_rate == 2.0 { offset / 2 * 2 } else { offset }))
     }
 
-    var allocator = case.allocator(Learning { probing: false })
+    var allocator = case.allocator()
     allocator.set_commands(last)
     seconds = [1.0, 1.0, 2.0][rng.below(3)]
     reaches = List.filled_by(last.size, i => whole_reach(case.actuators[i], last[i], seconds))
@@ -161,7 +109,7 @@ test "a step that's repeated arrives at the ordinary commands, and stays there" 
   has_holds = each(false, true)
   var case = random_case(edit rng, has_holds)
   case.actuators = case.actuators.map(one => with_random_rates(edit rng, one))
-  var allocator = case.allocator(Learning { probing: rng.chance(0.5) })
+  var allocator = case.allocator(probing: rng.chance(0.5))
   allocator.set_commands(case.actuators.map(one => random_between(edit rng, one.low, one.high)))
 
   // This sets the probing going, and changes no estimate.
@@ -186,7 +134,7 @@ test "while it learns and probes, each axis gets what exact arithmetic gives it"
   var rng = random.new(seed)
   has_holds = each(false, true)
   var case = random_case(edit rng, has_holds)
-  var allocator = case.allocator(Learning {})
+  var allocator = case.allocator(probing: true)
   truth = case.actuators.map(_ => [0.0, rng.float(), 1.0][rng.below(3)])
   for _ in 0..4 {
     for _ in 0..15 {
@@ -219,7 +167,7 @@ test "rounding error in place of an effect of 0 changes no command" (seed: u32) 
       }
     }
 
-    answer = dusty.allocator(Learning { probing: false }).allocate(case.request)
+    answer = dusty.allocator().allocate(case.request)
     expect near(answer.commands, case.best_commands(), 1e-7)
   }
 }
@@ -246,7 +194,7 @@ test "the commands are the same whatever the size of each priority's units and w
       }
     }
 
-    answer = scaled.allocator(Learning { probing: false }).allocate(scaled.request)
+    answer = scaled.allocator().allocate(scaled.request)
     expect near(answer.commands, case.best_commands(), 1e-7)
   }
 }
@@ -270,7 +218,7 @@ test "whatever can be met is met, however far apart the sizes within a priority"
       for edit actuator in case.actuators { actuator.effect[at] *= unit }
     }
 
-    commands = case.allocator(Learning {}).allocate(case.request).commands
+    commands = case.allocator(probing: true).allocate(case.request).commands
     expect near(deliver(plain, case.strengths, commands), wanted, 1e-7)
   }
 }
@@ -324,16 +272,10 @@ test "two axes that only a nearly dead actuator tells apart are served precisely
     })
 
     wanted = between(edit rng, -2, 2)
-    case = Case {
-      axes: [axis(3), axis(2), axis(1)],
-      actuators,
-      strengths: List.filled_by(actuators.size, i => if i < 2 { 0.001 } else { 0.5 + rng.float() }),
-      failed: actuators.map(_ => false),
-      holds: actuators.map(_ => none),
-      request: [wanted, between(edit rng, -1, 1), wanted],
-    }
-
-    answer = case.allocator(Learning { probing: false }).allocate(case.request)
+    strengths = List.filled_by(actuators.size, i => if i < 2 { 0.001 } else { 0.5 + rng.float() })
+    request = [wanted, between(edit rng, -1, 1), wanted]
+    case = Case([axis(3), axis(2), axis(1)], actuators, strengths, request)
+    answer = case.allocator().allocate(case.request)
     expect near(answer.commands[..1], case.best_commands()[..1], 1e-10)
   }
 }
@@ -371,8 +313,6 @@ fn commands_for(actuators: [Actuator], request: [F64]) -> List<F64> {
   axes = List.filled_by(request.size, at => axis(Int(at < 2)))
   allocate_faint(axes, actuators, request).commands
 }
-
-fn fan(effect: [F64]) -> Actuator { Actuator { effect, low: 0.0, high: 1.0 } }
 
 test "effects at the edge of rounding error don't let a lower axis take an actuator" {
   actuators = [

@@ -5,14 +5,14 @@ pub fn axis(priority: Int, noise: F64 = 0.1) -> Axis { Axis { priority, noise } 
 
 pub fn thruster(effect: [F64]) -> Actuator { Actuator { effect, low: -1.0, high: 1.0 } }
 
+pub fn fan(effect: [F64]) -> Actuator { Actuator { effect, low: 0.0, high: 1.0 } }
+
 pub fn with_rates(actuator: Actuator, speed_up: F64?, slow_down: F64?) -> Actuator {
   Actuator { ..actuator, speed_up_rate: speed_up, slow_down_rate: slow_down }
 }
 
 // Identical one-way fans in one duct, each worth 10.
-pub fn fans(count: Size) -> List<Actuator> {
-  List.filled(count, Actuator { effect: [10.0], low: 0.0, high: 1.0 })
-}
+pub fn fans(count: Size) -> List<Actuator> { List.filled(count, fan([10.0])) }
 
 // Four thrusters at a vehicle's corners, for surge, sway and yaw.
 pub fn corners() -> List<Actuator> {

@@ -1,14 +1,12 @@
 // An axis should only go without, and an actuator only work harder, where something gains by it.
 // Rounding is likeliest to hide that on rigs whose sizes differ, and whose actuators are alike.
 
-import effort { Actuator, Allocator, Axis, Learning }
+import effort { Actuator, Allocator, Axis }
 import math
 import random
-import ./exact { Puzzle, Wish }
+import ./cases { Case }
 import ./near { near }
-import ./rigs { axis, deliver, thruster, with_rates }
-
-fn fan(effect: [F64]) -> Actuator { Actuator { effect, low: 0.0, high: 1.0 } }
+import ./rigs { axis, deliver, fan, thruster, with_rates }
 
 // Eight rotors in counter-rotating pairs, for lift, roll, pitch and yaw.
 fn aircraft(lift: F64 = 400.0, roll: F64 = 80.0, pitch: F64 = 4.0) -> List<Actuator> {
@@ -124,36 +122,10 @@ test "a rotor that's turned back as it leaves a limit doesn't keep another from 
   )
 }
 
-// Its effects and request are whole tenths, which floats round and the exact model doesn't. Each
-// limit is -1, 0 or 1, and the model needs whole weights.
-data Case { axes: List<Axis>, actuators: List<Actuator>, strengths: List<F64>, request: List<F64> }
-
-fn whole(value: F64) -> Int { value.round().to_int() else panic("it's small") }
-
 fn pick(edit rng: random.Rng, values: [F64]) -> F64 { values[rng.below(values.size)] }
 
-fn Case.allocator(self) -> Allocator {
-  var allocator = Allocator.new(@axes, @actuators, Learning { probing: false })
-  for i, strength in @strengths { allocator.reset_strength(i, strength) }
-
-  allocator
-}
-
 fn Case.expect_exact_commands(self) {
-  best = exact.best_point(Puzzle {
-    wishes: List.filled_by(@axes.size, at => Wish {
-      effects: @actuators.map(one => whole(10.0 * one.effect[at])),
-      goal: whole(10.0 * @request[at]),
-      priority: @axes[at].priority,
-      weight: whole(@axes[at].weight),
-    }),
-    lows: @actuators.map(one => whole(one.low)),
-    highs: @actuators.map(one => whole(one.high)),
-    strengths: @strengths,
-    units: @actuators.map(_ => 1),
-  })
-
-  expect near(@allocator().allocate(@request).commands, best, 1e-6)
+  expect near(@allocator().allocate(@request).commands, @best_commands(), 1e-6)
 }
 
 // Asks again for each axis in turn, with the others of its own or a higher priority told to keep
@@ -183,18 +155,14 @@ fn random_flight(edit rng: random.Rng) -> Case {
   }
 
   are_tied = rng.chance(0.7)
-  Case {
-    axes: List.filled_by(5, at => axis(if are_tied { Int(at < 4) } else { rng.below(3) })),
-    actuators: rotors,
-    strengths: rotors.map(_ => 1.0),
-    request: [
-      lift * F64(rng.below(19)) / 2.0,
-      roll * F64(rng.below(33) - 16) / 2.0,
-      pitch * pick(edit rng, [0.0, 0.0, 0.5, -2.0]),
-      pick(edit rng, [0.0, 0.0, 0.1, -0.7]),
-      F64(rng.below(12)),
-    ],
-  }
+  axes = List.filled_by(5, at => axis(if are_tied { Int(at < 4) } else { rng.below(3) }))
+  Case(axes, rotors, rotors.map(_ => 1.0), [
+    lift * F64(rng.below(19)) / 2.0,
+    roll * F64(rng.below(33) - 16) / 2.0,
+    pitch * pick(edit rng, [0.0, 0.0, 0.5, -2.0]),
+    pick(edit rng, [0.0, 0.0, 0.1, -0.7]),
+    F64(rng.below(12)),
+  ])
 }
 
 test "on an aircraft, no axis is missed when it could come closer for free" {
@@ -227,12 +195,9 @@ fn random_lookalikes(edit rng: random.Rng) -> Case {
 
   (low, twin) = (pick(edit rng, [0.0, -1.0]), rng.below(count))
   ranks = 1 + rng.below(3)
-  Case {
-    axes: List.filled_by(count + 1, _ => axis(rng.below(ranks))),
-    actuators: effects.map(effect => Actuator { effect: effect + [effect[twin]], low, high: 1.0 }),
-    strengths: effects.map(_ => 1.0),
-    request: List.filled_by(count + 1, _ => F64(rng.below(13) - 6) / 2.0),
-  }
+  axes = List.filled_by(count + 1, _ => axis(rng.below(ranks)))
+  actuators = effects.map(effect => Actuator { effect: effect + [effect[twin]], low, high: 1.0 })
+  Case(axes, actuators, effects.map(_ => 1.0), axes.map(_ => F64(rng.below(13) - 6) / 2.0))
 }
 
 // Each axis is light, or up to 10^decades times as heavy, or somewhere between.
@@ -278,7 +243,7 @@ fn random_mixed_sizes(edit rng: random.Rng) -> Case {
   truth = List.filled_by(effects.size, i => if i < 2 { F64(rng.below(2)) } else { 1.0 })
   var request = deliver(actuators, truth, actuators.map(_ => pick(edit rng, [low, 0.0, 0.5, 1.0])))
   request[rng.below(axes.size)] += F64(rng.below(3) - 1)
-  Case { axes, actuators, strengths: truth.map(strength => max(strength, 0.001)), request }
+  Case(axes, actuators, truth.map(strength => max(strength, 0.001)), request)
 }
 
 test "with actuators of very different sizes, some dead, the commands are those of least effort" {
