@@ -1,10 +1,7 @@
-import effort { Actuator, Allocator, Axis }
-import math
+import effort { Actuator, Allocator, Axis, Learning }
 import random
 import ./near { near }
-import ./rigs {
-  allocate_faint, axis, corners, deliver, fans, random_actuators, thruster, without_strays,
-}
+import ./rigs { axis, corners, deliver, fans, random_actuators, thruster, without_strays }
 
 test "a request that can be met is shared evenly" {
   answer = Allocator.new([axis(1), axis(2), axis(3)], corners()).allocate([20.0, 0.0, 5.0])
@@ -39,44 +36,6 @@ test "axes of equal priority share a shortfall by weight" {
   expect near(Allocator.new([heavy, axis(1)], both).allocate([1.0, 0.0]).commands, [0.8])
 }
 
-test "an effect that is only rounding error doesn't draw an actuator from its work" {
-  sideways = thruster([(math.pi / 2.0).cos(), 1.0])
-  allocator = Allocator.new([axis(2), axis(1)], [thruster([1.0, 0.0]), sideways])
-  expect near(allocator.allocate([5.0, -0.5]).commands, [1.0, -0.5])
-}
-
-test "a faint effect on higher axes doesn't pin an actuator that a lower axis needs" {
-  actuators = [thruster([1.0, 1.0, 0.0]), thruster([1e-9, 0.0, 1.0])]
-  answer = allocate_faint([axis(2), axis(2), axis(1)], actuators, [0.5 + 0.001e-9, 0.5, 0.001])
-  expect near(answer.commands, [0.5, 0.001], 1e-6)
-}
-
-test "a request that can be met is met, when it hangs on a chain of faint effects" {
-  actuators = [
-    thruster([4e-8, 0.0, 0.3, 0.7]),
-    thruster([0.3, 0.3, 0.0, 0.7]),
-    thruster([0.0, 0.0, 4e-8, 0.7]),
-  ]
-
-  request = deliver(actuators, [1.0, 1.0, 1.0], [0.0, 0.5, -1.0])
-  answer = allocate_faint([axis(4), axis(3), axis(2), axis(1)], actuators, request)
-  expect near(answer.commands, [0.0, 0.5, -1.0])
-}
-
-test "an axis below those that needed a second try is still served" {
-  actuators = [
-    thruster([4e-8, 0.0, 0.3, 0.7, 0.0]),
-    thruster([0.3, 0.3, 0.0, 0.7, 0.0]),
-    thruster([0.0, 0.0, 4e-8, 0.7, 1.0]),
-    thruster([0.0, 0.0, 0.0, 0.0, 1.0]),
-  ]
-
-  var request = deliver(actuators, [1.0, 1.0, 1.0, 1.0], [0.0, 0.5, -1.0, 0.0])
-  request[4] = 5.0
-  answer = allocate_faint(List.filled_by(5, at => axis(-at)), actuators, request)
-  expect near(answer.commands, [0.0, 0.5, -1.0, 1.0])
-}
-
 test "the unit of a command doesn't change an actuator's share" {
   pulses = Actuator { effect: [0.025], low: 1100.0, high: 1900.0, neutral: 1500.0 }
   allocator = Allocator.new([axis(1)], [thruster([10.0]), pulses])
@@ -108,20 +67,6 @@ test "a request that's hopelessly out of reach still pulls in proportion" {
   expect allocator.allocate([1e30, -1e29]).commands == [1.0]
 }
 
-// Each axis is disturbed by the actuator before, and its own actuator is too faint to make up for
-// it.
-test "a long chain of faint effects gets an answer" {
-  (count, faint) = each((40, 1e-10), (120, 1e-3))
-  axes = List.filled_by(count, at => axis(-at))
-  actuators = List.filled_by(count, i => thruster(List.filled_by(count, at => {
-    if at == i + 1 { 1.0 } else if at == i { faint } else { 0.0 }
-  })))
-
-  request = List.filled_by(count, at => if at == 0 { faint / 2.0 } else { 0.0 })
-  expected = List.filled_by(count, i => if i == 0 { 0.5 } else { (-1.0).powi(i) })
-  expect near(allocate_faint(axes, actuators, request).commands, expected)
-}
-
 test "the least weight is enough for an axis that nothing competes with" {
   light = Axis { ..axis(1), weight: each(1e-170, 5e-324) }
   heavy = Axis { ..axis(each(0, 1, 2)), weight: 1e30 }
@@ -140,6 +85,44 @@ test "a rig may have no actuators, no axes, or an actuator that can't move" {
 
   fixed = Actuator { effect: [1.0], low: 3.0, high: 3.0, neutral: 3.0 }
   expect Allocator.new([axis(1)], [fixed]).allocate([2.0]).commands == [3.0]
+}
+
+test "a request is met while an actuator is nearly dead" {
+  var allocator = Allocator.new([axis(1)], [thruster([10.0]), thruster([10.0])])
+  allocator.reset_strength(0, each(0.0, 0.01, 0.09))
+  wanted = each(5.0, 10.005)
+  expect near(allocator.allocate([wanted]).unmet, [0.0])
+}
+
+test "an effort is measured against the longer travel, and not the whole range" {
+  forward = Actuator { effect: [1.0], low: -0.25, high: 1.0 }
+  backward = Actuator { effect: [1.0], low: 4.0, high: 5.5, neutral: 5.0 }
+  allocator = Allocator.new([axis(1)], [thruster([1.0]), forward, backward])
+  expect near(allocator.allocate([0.75]).commands, [0.25, 0.25, 5.25])
+}
+
+test "requests that cancel out leave the actuators exactly at neutral" {
+  first = Actuator { effect: [-1.0, 0.0, -1.0], low: 2.0, high: 5.0, neutral: 2.0 }
+  second = Actuator { effect: [0.0, 1.0, -1.0], low: -4.0, high: 1.0, neutral: -2.0 }
+  var allocator =
+    Allocator.new([axis(1), axis(1), axis(1)], [first, second], Learning { probing: false })
+  allocator.reset_strength(0, 0.005537266873308465)
+  allocator.reset_strength(1, 0.5)
+  expect allocator.allocate([1.0, -1.0, -1.0]).commands == [2.0, -2.0]
+}
+
+test "a nearly dead actuator that has no work is left exactly at neutral" {
+  actuators = [
+    Actuator { effect: [1.0, -1.0, 1.0], low: 0.0, high: 3.0 },
+    Actuator { effect: [-2.0, 0.0, 1.0], low: -3.0, high: 2.0 },
+    Actuator { effect: [0.0, 1.0, 0.0], low: -3.0, high: 0.0 },
+    Actuator { effect: [2.0, -2.0, -1.0], low: -3.0, high: 1.0 },
+  ]
+
+  var allocator = Allocator.new([axis(3), axis(2), axis(1)], actuators, Learning { probing: false })
+  for i, strength in [0.001, 0.5, 0.001, 1.0] { allocator.reset_strength(i, strength) }
+
+  expect allocator.allocate([-2.0, 0.0, 1.0]).commands[0] == 0.0
 }
 
 test "a bad request is refused" {

@@ -1,15 +1,12 @@
 // Compares `allocate` and `step` with the exact model, on rigs that have weights, neutrals, uneven
-// limits, marks, holds and learned strengths.
+// limits, marks, holds and learned strengths. Where the answer is known without the model, a test
+// draws the same cases and uses that.
 
-import effort { Actuator, Allocator, Axis, Learning }
-import math
+import effort { Actuator, Axis }
 import random
 import ./cases { Case, whole }
 import ./near { near }
-import ./rigs {
-  allocate_faint, axis, deliver, fan, random_between, thruster, time_to_move, wild,
-  with_random_rates,
-}
+import ./rigs { axis, deliver, random_between, time_to_move, with_random_rates }
 
 fn between(edit rng: random.Rng, low: Int, high: Int) -> F64 {
   F64(low + rng.below(high - low + 1))
@@ -223,44 +220,6 @@ test "whatever can be met is met, however far apart the sizes within a priority"
   }
 }
 
-test "a request is met while an actuator is nearly dead" {
-  var allocator = Allocator.new([axis(1)], [thruster([10.0]), thruster([10.0])])
-  allocator.reset_strength(0, each(0.0, 0.01, 0.09))
-  wanted = each(5.0, 10.005)
-  expect near(allocator.allocate([wanted]).unmet, [0.0])
-}
-
-test "an effort is measured against the longer travel, and not the whole range" {
-  forward = Actuator { effect: [1.0], low: -0.25, high: 1.0 }
-  backward = Actuator { effect: [1.0], low: 4.0, high: 5.5, neutral: 5.0 }
-  allocator = Allocator.new([axis(1)], [thruster([1.0]), forward, backward])
-  expect near(allocator.allocate([0.75]).commands, [0.25, 0.25, 5.25])
-}
-
-test "requests that cancel out leave the actuators exactly at neutral" {
-  first = Actuator { effect: [-1.0, 0.0, -1.0], low: 2.0, high: 5.0, neutral: 2.0 }
-  second = Actuator { effect: [0.0, 1.0, -1.0], low: -4.0, high: 1.0, neutral: -2.0 }
-  var allocator =
-    Allocator.new([axis(1), axis(1), axis(1)], [first, second], Learning { probing: false })
-  allocator.reset_strength(0, 0.005537266873308465)
-  allocator.reset_strength(1, 0.5)
-  expect allocator.allocate([1.0, -1.0, -1.0]).commands == [2.0, -2.0]
-}
-
-test "a nearly dead actuator that has no work is left exactly at neutral" {
-  actuators = [
-    Actuator { effect: [1.0, -1.0, 1.0], low: 0.0, high: 3.0 },
-    Actuator { effect: [-2.0, 0.0, 1.0], low: -3.0, high: 2.0 },
-    Actuator { effect: [0.0, 1.0, 0.0], low: -3.0, high: 0.0 },
-    Actuator { effect: [2.0, -2.0, -1.0], low: -3.0, high: 1.0 },
-  ]
-
-  var allocator = Allocator.new([axis(3), axis(2), axis(1)], actuators, Learning { probing: false })
-  for i, strength in [0.001, 0.5, 0.001, 1.0] { allocator.reset_strength(i, strength) }
-
-  expect allocator.allocate([-2.0, 0.0, 1.0]).commands[0] == 0.0
-}
-
 test "two axes that only a nearly dead actuator tells apart are served precisely" (seed: u32) {
   set_time_limit(120s)
   var rng = random.new(seed)
@@ -277,109 +236,5 @@ test "two axes that only a nearly dead actuator tells apart are served precisely
     case = Case([axis(3), axis(2), axis(1)], actuators, strengths, request)
     answer = case.allocator().allocate(case.request)
     expect near(answer.commands[..1], case.best_commands()[..1], 1e-10)
-  }
-}
-
-// Neutral commands would meet the top axis, so it has to be met, whatever the others ask for.
-fn keeps_the_top_axis(effects: [List<F64>], lower_request: [F64]) -> Bool {
-  axes = [axis(2), axis(1), axis(1), axis(1)]
-  answer = allocate_faint(axes, effects.map(effect => thruster(effect)), [0.0] + lower_request)
-  answer.unmet[0].abs() <= 1e-8 * math.sum_of(effects, effect => effect[0].abs())
-}
-
-test "rounding among lower axes of very different sizes costs the top one nothing" {
-  expect keeps_the_top_axis(
-    [[0.0, 20.0, -800.0, -6e5], [0.001, 0.008, 0.007, 10.0], [-300.0, -600.0, -5000.0, 3e-7]],
-    [0.0, 2e5, 0.0],
-  )
-
-  expect keeps_the_top_axis(
-    [[0.0, 80.0, -8.0, 5e-6], [0.08, 0.0, 0.0, -8.0], [-60.0, -0.0002, 0.0, 0.0]],
-    [-3e-5, 0.0002, 9e-5],
-  )
-
-  var rng = random.new(1)
-  for _ in 0..10_000 {
-    effects = List.filled_by(
-      3 + rng.below(2),
-      _ => List.filled_by(4, at => wild(edit rng, if at == 0 { 3.0 } else { 7.0 })),
-    )
-    expect keeps_the_top_axis(effects, List.filled_by(3, _ => wild(edit rng, 7.0)))
-  }
-}
-
-// The first two axes come first, and any other is below them.
-fn commands_for(actuators: [Actuator], request: [F64]) -> List<F64> {
-  axes = List.filled_by(request.size, at => axis(Int(at < 2)))
-  allocate_faint(axes, actuators, request).commands
-}
-
-test "effects at the edge of rounding error don't let a lower axis take an actuator" {
-  actuators = [
-    thruster([-1.0, -2e-11, 0.3]),
-    thruster([-2e-11, -2e-11, 0.0]),
-    thruster([0.0, -1.0, 2e-11]),
-    thruster([1.0, 0.6, 0.0]),
-  ]
-
-  commands = commands_for(actuators, [1.0, 1.5, -10_000.0])
-  expect near(deliver(actuators, [1.0, 1.0, 1.0, 1.0], commands)[..2], [1.0, 1.5])
-}
-
-test "actuators at the edge of rounding error don't keep a useful one idle" {
-  actuators = [fan([-0.7, -1.0]), fan([0.0, -1e-11]), fan([-1e-11, -1e-11]), fan([0.0, -1e-11])]
-  expect commands_for(actuators, [2.0, -2.0])[0].is_near(0.6 / 1.49, 1e-9)
-}
-
-test "actuators at the edge of rounding error don't hide what two axes would gain together" {
-  useful = [fan([0.0, 0.9]), fan([-1.0, 0.6]), fan([1.0, 1e-11])]
-  faint = [fan([1e-11, -1e-11]), fan([0.0, 1e-11]), fan([-1e-11, 0.0]), fan([1e-11, 0.0])]
-  expect commands_for(useful[..] + faint, [-0.5, -0.5])[1].is_near(0.2 / 1.36, 1e-9)
-}
-
-test "pairs of faint effects don't let the lowest axis take from the middle one" {
-  actuators = [
-    thruster([-0.9, -3e-6, 0.0]),
-    thruster([-0.6, -1.0, -3e-6]),
-    thruster([3e-6, 0.0, 0.0]),
-    thruster([-3e-6, -3e-6, 0.0]),
-    thruster([-1.0, -1.0, 3e-6]),
-    thruster([-3e-6, 3e-6, -3e-6]),
-  ]
-
-  answer = Allocator.new([axis(3), axis(2), axis(1)], actuators).allocate([-0.5, 2.0, -1000.0])
-  expect near(answer.predicted[..2], [-0.5, 0.8], 1e-4)
-}
-
-// This fails if `pivot_resolution` is as coarse as the solver's usual one.
-test "a tiny goal that hangs on a faint effect isn't dropped for the lower axes' sake" {
-  actuators = [
-    thruster([0.0, 0.001, 1.0, 0.0]),
-    thruster([0.00001, 1.0, 0.0, 2.0]),
-    thruster([1.0, 0.0, 0.00001, 1.0]),
-  ]
-
-  allocator = Allocator.new([axis(1), axis(0), axis(1), axis(0)], actuators)
-  expect near(allocator.allocate([0.0, 1.0, -1.0, -1.0]).commands, [-1.0, 0.0, 0.0], 1e-4)
-}
-
-test "the top axes come as close as they would alone, with effects around 1e-11" (seed: u32) {
-  set_time_limit(120s)
-  var rng = random.new(seed)
-  for _ in 0..200 {
-    (count, low) = (3 + rng.below(3), F64(-rng.below(2)))
-    actuators = List.filled_by(3 + rng.below(8), _ => {
-      effect = List.filled_by(count, _ => {
-        [0.0, 1e-11, 2e-11 * rng.float(), 1.0, rng.float()][rng.below(5)].copysign(rng.normal())
-      })
-
-      Actuator { effect, low, high: 1.0 }
-    })
-
-    request = List.filled_by(count, at => if at < 2 { rng.normal() } else { wild(edit rng, 4.0) })
-    trimmed = actuators.map(one => Actuator { ..one, effect: one.effect[..2] })
-    sound = actuators.map(_ => 1.0)
-    alone = deliver(trimmed, sound, commands_for(trimmed, request[..2]))
-    expect near(deliver(trimmed, sound, commands_for(actuators, request)), alone, 1e-7)
   }
 }

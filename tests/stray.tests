@@ -1,6 +1,7 @@
 // An effect that's under 1e-6 of the strongest actuator's on its axis has no say in the commands.
 
 import effort { Actuator, Allocator }
+import math
 import random
 import ./near { near }
 import ./rigs {
@@ -12,6 +13,12 @@ fn diver(thrusters: [Actuator]) -> Allocator { Allocator.new([axis(2), axis(1)],
 
 // One thruster for each axis. The one for surge also has the given effect on heave.
 fn pair(on_heave: F64) -> Allocator { diver([thruster([40.0, 0.0]), thruster([on_heave, 40.0])]) }
+
+test "an effect that is only rounding error doesn't draw an actuator from its work" {
+  sideways = thruster([(math.pi / 2.0).cos(), 1.0])
+  allocator = Allocator.new([axis(2), axis(1)], [thruster([1.0, 0.0]), sideways])
+  expect near(allocator.allocate([5.0, -0.5]).commands, [1.0, -0.5])
+}
 
 test "single-precision rounding doesn't cost a vehicle its surge when heave can't be met" {
   vertical = List.filled(4, thruster([40.0, 0.0]))
