@@ -1,6 +1,6 @@
 // Drives an allocator through odd sequences of calls, looking for a NaN or a request unsolved.
 
-import effort { Actuator, Allocator, Axis, Learning }
+import effort { Actuator, Allocation, Allocator, Axis, Learning }
 import math
 import random
 import ./rigs {
@@ -151,41 +151,57 @@ fn faint_actuators(edit rng: random.Rng, axes: Size) -> List<Actuator> {
   })))
 }
 
+// Its actuators either have faint effects, or sizes that are up to 1e28 apart.
+data Uneven { axes: List<Axis>, actuators: List<Actuator>, is_faint: Bool }
+
+fn random_uneven(edit rng: random.Rng) -> Uneven {
+  axes = List.filled_by(1 + rng.below(6), _ => Axis { priority: rng.below(4), noise: 0.1 })
+  is_faint = rng.chance(0.5)
+  actuators = if is_faint {
+    faint_actuators(edit rng, axes.size)
+  } else {
+    wild_actuators(edit rng, axes.size, 14.0 * rng.float())
+  }
+
+  Uneven { axes, actuators, is_faint }
+}
+
+// The axes from some priority up ask for what the `possible` commands would deliver, and have to
+// get it. Those below ask for anything at all. `counted` has the effects that count.
+fn expect_highest_axes_met<E>(
+  edit rng: random.Rng,
+  axes: [Axis],
+  counted: [Actuator],
+  possible: [F64],
+  answer_to: fn([F64]) -> Allocation fails E,
+) {
+  (lowest, sound) = (rng.below(3), counted.map(_ => 1.0))
+  var request = deliver(counted, sound, possible)
+  for at, one in axes {
+    if one.priority < lowest { request[at] = wild(edit rng, 4.0) }
+  }
+
+  for at, delivered in deliver(counted, sound, answer_to(request).commands) {
+    if axes[at].priority >= lowest {
+      expect (request[at] - delivered).abs() <= 1e-8 * axis_range(counted, at)
+    }
+  }
+}
+
 test "the highest axes get whatever can be delivered of them, however uneven the rig" (seed: u32) {
   set_time_limit(120s)
   var rng = random.new(seed)
   for _ in 0..200 {
-    axes = List.filled_by(1 + rng.below(6), _ => Axis { priority: rng.below(4), noise: 0.1 })
-    is_faint = rng.chance(0.5)
-    actuators = if is_faint {
-      faint_actuators(edit rng, axes.size)
-    } else {
-      wild_actuators(edit rng, axes.size, 14.0 * rng.float())
-    }
+    Uneven { axes, actuators, is_faint } = random_uneven(edit rng)
+    possible = actuators.map(one => [one.low, one.high, 0.0, one.high / 2.0][rng.below(4)])
 
     // Faint effects are tried both where they count, and where they may be stray.
     do_all_count = is_faint and rng.chance(0.7)
     counted = if do_all_count { copy actuators } else { without_strays(actuators) }
-
-    // The axes below `lowest` ask for anything at all.
-    (lowest, sound) = (rng.below(3), actuators.map(_ => 1.0))
-    commands = actuators.map(one => [one.low, one.high, 0.0, one.high / 2.0][rng.below(4)])
-    var request = deliver(counted, sound, commands)
-    for at, one in axes {
-      if one.priority < lowest { request[at] = wild(edit rng, 4.0) }
-    }
-
-    answer = if do_all_count {
-      allocate_faint(axes, actuators, request)
-    } else {
+    expect_highest_axes_met(edit rng, axes, counted, possible, request => {
+      if do_all_count { return allocate_faint(axes, actuators, request) }
       Allocator.new(axes, actuators).allocate(request)
-    }
-
-    for at, delivered in deliver(counted, sound, answer.commands) {
-      if axes[at].priority >= lowest {
-        expect (request[at] - delivered).abs() <= 1e-8 * axis_range(counted, at)
-      }
-    }
+    })
   }
 }
 
@@ -193,31 +209,21 @@ test "the highest axes get whatever the rest can make up around held actuators" 
   set_time_limit(120s)
   var rng = random.new(seed)
   for _ in 0..100 {
-    axes = List.filled_by(1 + rng.below(6), _ => Axis { priority: rng.below(4), noise: 0.1 })
-    actuators = if rng.chance(0.5) {
-      faint_actuators(edit rng, axes.size)
-    } else {
-      wild_actuators(edit rng, axes.size, 14.0 * rng.float())
-    }
-
+    Uneven { axes, actuators, .. } = random_uneven(edit rng)
     var allocator = Allocator.new(axes, actuators)
     possible = actuators.map(one => random_between(edit rng, one.low, one.high))
     for i, command in possible {
       if rng.chance(0.4) { allocator.hold(i, command) }
     }
 
-    // The axes below `lowest` ask for anything at all.
-    (counted, lowest, sound) = (without_strays(actuators), rng.below(3), actuators.map(_ => 1.0))
-    var request = deliver(counted, sound, possible)
-    for at, one in axes {
-      if one.priority < lowest { request[at] = wild(edit rng, 4.0) }
-    }
-
-    for at, delivered in deliver(counted, sound, allocator.allocate(request).commands) {
-      if axes[at].priority >= lowest {
-        expect (request[at] - delivered).abs() <= 1e-8 * axis_range(counted, at)
-      }
-    }
+    counted = without_strays(actuators)
+    expect_highest_axes_met(
+      edit rng,
+      axes,
+      counted,
+      possible,
+      request => allocator.allocate(request),
+    )
   }
 }
 
@@ -238,12 +244,7 @@ test "in a step, the highest axes get whatever is within reach, however uneven t
   set_time_limit(120s)
   var rng = random.new(seed)
   for _ in 0..50 {
-    axes = List.filled_by(1 + rng.below(6), _ => Axis { priority: rng.below(4), noise: 0.1 })
-    var actuators = if rng.chance(0.5) {
-      faint_actuators(edit rng, axes.size)
-    } else {
-      wild_actuators(edit rng, axes.size, 14.0 * rng.float())
-    }
+    var Uneven { axes, actuators, .. } = random_uneven(edit rng)
 
     // A reach is as little as 1e-14 of the travel.
     decades = [1.0, 4.0, 14.0][rng.below(3)]
@@ -257,19 +258,15 @@ test "in a step, the highest axes get whatever is within reach, however uneven t
     last = actuators.map(one => [0.0, random_between(edit rng, one.low, one.high)][rng.below(2)])
     allocator.set_commands(last)
 
-    // The axes below `lowest` ask for anything at all.
-    (counted, lowest, sound) = (without_strays(actuators), rng.below(3), actuators.map(_ => 1.0))
     possible = List.filled_by(last.size, i => reachable(edit rng, actuators[i], last[i]))
-    var request = deliver(counted, sound, possible)
-    for at, one in axes {
-      if one.priority < lowest { request[at] = wild(edit rng, 4.0) }
-    }
-
-    for at, delivered in deliver(counted, sound, allocator.step(request, 1.0).commands) {
-      if axes[at].priority >= lowest {
-        expect (request[at] - delivered).abs() <= 1e-8 * axis_range(counted, at)
-      }
-    }
+    counted = without_strays(actuators)
+    expect_highest_axes_met(
+      edit rng,
+      axes,
+      counted,
+      possible,
+      request => allocator.step(request, 1.0),
+    )
   }
 }
 
