@@ -3,7 +3,7 @@
 // `Learner.learn` has the stages of one observation. The arithmetic is in ./estimator, and ./misfit
 // says when an estimate has gone stale.
 
-import /rig { Actuator, Learning, Rig }
+import ../rig { Actuator, Learning, Rig }
 import ./estimator { Estimator, Surprise, initial_uncertainty }
 import ./misfit { Evidence, Misfit }
 import ./probing
