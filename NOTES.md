@@ -29,5 +29,4 @@
 - While all of an actuator's axes are passed over by rule 15, its uncertainty stays as it is too.
 - Observing a step is allowed before the first one, and more than once. Each time, it goes by the last commands and the outputs as they stand.
 - With no speed-up rate, an actuator that takes the whole step to slow down to neutral can also cross it, as far as its limit. At that tie, rounding can decide whether it crosses in this step or the next.
-- When a request is at the very edge of what's possible, an actuator with about 1e-10 of another's influence, or a chain of two at 1e-6, can stop short of its ordinary command in repeated steps, or sway near it. That changes an axis by about 1e-11 of its range, though a lower axis can gain or lose more by it.
-- An actuator that doesn't exist reads as not held.
+- A marked actuator can still be held and released, and reads as held. One that doesn't exist reads as not held.
