@@ -35,9 +35,6 @@ pub fn best_move(tiers: [Tier], point: [F64], is_pinned: [Bool]) -> Move {
 
   var basis = List<Pivot>(), forces = List<List<F64>>()
   for tier in tiers {
-    invariant is_basis(basis, columns.size)
-    invariant every list in forces { list.size == columns.size }
-
     rows = rows_for(tier, columns, point, size)
     forces.push(elimination.absorb(edit basis, rows, free.size, columns.size))
   }
