@@ -491,7 +491,7 @@ fn Allocator.roles(self) -> List<Role> {
     } else if @holds[i] is some(held) {
       identical(result[i], :fixed(held))
     } else if actuator.travel() >= 1e-30 {
-      result[i] is :movable(_, _)
+      result[i] is :movable(reach, _) and identical(reach, motion.limits(actuator))
     }
   }
 

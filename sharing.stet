@@ -133,6 +133,10 @@ type Problem {
 fn Problem.new(rig: Rig, request: [F64], strengths: [F64], roles: [Role]) -> Problem {
   require request.size == rig.axes.size
   require strengths.size == rig.actuators.size, roles.size == rig.actuators.size
+  claim identical(result.rig, rig)
+  claim every i, role in roles {
+    identical(result.units[i], if role is :movable(_, unit) { unit } else { 0.0 })
+  }
 
   var units = List.filled(roles.size, 0.0), loads = List<Load>()
   for i, role in roles {
